@@ -1,0 +1,150 @@
+// The counters for the latest slices of time: a recent window, and the earlier one before it.
+//
+// Time comes from the views. The slice of the latest view is the last one of the recent window.
+import ./summary { Range, Summary }
+
+pub type SliceLength = Duration where it >= 1s, "must be at least 1s"
+pub type WindowSize = Size where it >= 1, "must be at least 1"
+
+pub data Settings { max_counters: Size, slice_length: SliceLength, slices_per_window: WindowSize }
+  where 2 * slices_per_window <= max_counters
+
+pub fn Settings.slice_count(self) -> Size { 2 * @slices_per_window }
+
+// Each slice gets an equal share of the limit.
+pub fn Settings.counters_per_slice(self) -> Size {
+  claim result >= 1 and result * 2 * @slices_per_window <= @max_counters
+
+  @max_counters / @slice_count()
+}
+
+// Slices are numbered from the start of 1970.
+pub fn Settings.slice_at(self, time: Moment) -> Int {
+  claim result * @slice_length.micros() <= time.micros() < (result + 1) * @slice_length.micros()
+
+  time.micros().floor_div(@slice_length.micros())
+}
+
+pub type Window = earlier | recent
+
+pub spec data View { slice: Int, question: Text }
+
+// An empty board stands before any time that a view can have.
+const before_all_slices = -(1 << 60)
+
+pub type Board {
+  pub readonly settings: Settings,
+  // The oldest comes first, and its number is `first_slice`.
+  pub readonly slices: List<Summary>,
+  pub readonly first_slice: Int = before_all_slices,
+  // Every view that was added. It exists only in proofs, where it defines the true counts.
+  pub readonly views: ProofOnly<List<View>> = proof_only([]),
+}
+  claim @slices.size == @settings.slice_count()
+  claim every slice in @slices { slice.capacity == @settings.counters_per_slice() }
+  claim every view in @views { view.slice < @first_slice + @slices.size }
+  claim every at in 0..@slices.size {
+    every question: Text {
+      @slices[at].views.count_of(question)
+        == count_in(@views, question, @first_slice + at, @first_slice + at + 1)
+    }
+  }
+
+// The true number of views of a question in the slices `from..to`.
+pub spec fn count_in(views: [View], question: Str, from: Int, to: Int) -> Int {
+  views.count(view => view.question == question and from <= view.slice < to)
+}
+
+pub spec fn Board.true_count(self, question: Str, window: Window) -> Int {
+  middle = @first_slice + @settings.slices_per_window
+  match window {
+    :earlier => count_in(@views, question, middle - @settings.slices_per_window, middle)
+    :recent => count_in(@views, question, middle, middle + @settings.slices_per_window)
+  }
+}
+
+pub fn Board.new(settings: Settings) -> Board {
+  claim result.settings == settings and result.views.is_empty()
+
+  Board {
+    settings,
+    slices: List.filled(settings.slice_count(), Summary.new(settings.counters_per_slice())),
+  }
+}
+
+pub fn Board.last_slice(self) -> Int { @first_slice + @slices.size - 1 }
+
+// Returns false if the view is too old for either window.
+pub fn Board.add(edit self, time: Moment, question: Str) -> Bool {
+  claim @views == old @views + [View { slice: @settings.slice_at(time), question }]
+  claim @last_slice() == max((old self).last_slice(), @settings.slice_at(time))
+  claim result == (@settings.slice_at(time) >= @first_slice)
+  claim @settings == old @settings
+
+  slice = @settings.slice_at(time)
+  if slice > @last_slice() { @advance(slice - @last_slice()) }
+
+  is_in_time = slice >= @first_slice
+  if is_in_time { @slices[slice - @first_slice].add(question) }
+  @views = proof_only(@views + [View { slice, question }])
+  is_in_time
+}
+
+// Drops the oldest slices, and adds as many empty ones.
+fn Board.advance(edit self, steps: Int) {
+  require steps >= 1
+  claim identical(self, Board {
+    ..old self,
+    slices: @slices,
+    first_slice: old @first_slice + steps,
+  })
+
+  count = @slices.size
+  @slices.remove_range(0, min(steps, count))
+  @slices.grow_to(count, Summary.new(@settings.counters_per_slice()))
+  @first_slice += steps
+}
+
+// The positions of a window's slices.
+pub fn Board.positions(self, window: Window) -> (Size, Size) {
+  match window {
+    :earlier => (0, @settings.slices_per_window)
+    :recent => (@settings.slices_per_window, @slices.size)
+  }
+}
+
+// Merges what the window's slices know about a question.
+pub fn Board.range(self, question: Str, window: Window) -> Range {
+  claim result.includes(@true_count(question, window))
+
+  (start, end) = @positions(window)
+  var low = 0, high = 0
+  for at in start..end {
+    invariant low <= count_in(@views, question, @first_slice + start, @first_slice + at) <= high
+
+    proof counts_add_up(
+      @views,
+      question,
+      @first_slice + start,
+      @first_slice + at,
+      @first_slice + at + 1,
+    )
+    in_slice = @slices[at].range(question)
+    low += in_slice.low
+    high += in_slice.high
+  }
+
+  Range { low, high }
+}
+
+pub fn Board.counters_in_use(self) -> Int {
+  claim result <= @settings.max_counters
+
+  @slices.sum(slice => slice.counters.size)
+}
+
+proof fn counts_add_up(views: [View], question: Str, from: Int, middle: Int, to: Int) {
+  require from <= middle <= to
+  claim count_in(views, question, from, middle) + count_in(views, question, middle, to)
+    == count_in(views, question, from, to)
+}

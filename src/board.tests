@@ -1,0 +1,71 @@
+// Each window is two slices of ten seconds.
+fn board_with(max_counters: Size) -> Board {
+  Board.new(Settings { max_counters, slice_length: 10s, slices_per_window: 2 })
+}
+
+fn Board.add_at(edit self, second: Int, questions: Str) {
+  for question in questions.words() { expect @add(Moment.from_seconds(second), question) }
+}
+
+fn exactly(count: Int) -> Range { Range { low: count, high: count } }
+
+test "views move from the recent window to the earlier one, and then leave" {
+  var board = board_with(8)
+  board.add_at(100, "a a")
+  board.add_at(119, "a")
+  expect board.range("a", :earlier) == exactly(0) and board.range("a", :recent) == exactly(3)
+
+  board.add_at(120, "b")
+  expect board.range("a", :earlier) == exactly(2) and board.range("a", :recent) == exactly(1)
+
+  board.add_at(140, "b")
+  expect board.range("a", :earlier) == exactly(1) and board.range("a", :recent) == exactly(0)
+}
+
+test "merging adds up the doubt of each slice" {
+  var board = board_with(4)
+  board.add_at(100, "a a b")  // This leaves a with 0 to 2.
+  board.add_at(110, "b b a")  // And this with 1 to 3.
+  expect board.range("a", :recent) == Range { low: 1, high: 5 }
+}
+
+test "a view that's out of order counts in its own slice, unless that has left" {
+  var board = board_with(8)
+  board.add_at(130, "a")
+  board.add_at(100, "a")
+  expect not board.add(Moment.from_seconds(99), "a")
+  expect board.range("a", :earlier) == exactly(1) and board.range("a", :recent) == exactly(1)
+}
+
+test "a gap of centuries empties the board in one step" {
+  var board = board_with(8)
+  board.add_at(-5, "a")
+  board.add_at(200_000_000_000, "b")
+  expect board.counters_in_use() == 1 and board.range("b", :recent) == exactly(1)
+}
+
+type Second = Int where -20 <= it < 60
+type Question = Int where 0 <= it < 6
+type Limit = Size where 4 <= it <= 20
+
+test "ranges hold the true counts, within the limit" (
+  limit: Limit,
+  views: List<(Second, Question)>,
+) {
+  var board = board_with(limit), latest = -20
+  for (second, question) in views {
+    _ = board.add(Moment.from_seconds(second), "{question}")
+    latest = max(latest, second)
+    expect board.counters_in_use() <= limit
+  }
+
+  end = latest.floor_div(10) * 10 + 10
+  for (window, start) in [(Window.earlier, end - 40), (Window.recent, end - 20)] {
+    in_window = views.filter(view => start <= view.0 < start + 20)
+    for question in 0..6 {
+      range = board.range("{question}", window)
+      expect range.low <= in_window.count(view => view.1 == question) <= range.high
+      expect range.high - range.low <= in_window.size / (limit / 4)
+    }
+  }
+}
