@@ -37,6 +37,8 @@ pub type Board {
   // The oldest comes first, and its number is `first_slice`.
   pub readonly slices: List<Summary>,
   pub readonly first_slice: Int = before_all_slices,
+  // The time of the first view that was added.
+  pub readonly start: Moment? = none,
   // Every view that was added. It exists only in proofs, where it defines the true counts.
   pub readonly views: ProofOnly<List<View>> = proof_only([]),
 }
@@ -81,6 +83,7 @@ pub fn Board.add(edit self, time: Moment, question: Str) -> Bool {
   claim result == (@settings.slice_at(time) >= @first_slice)
   claim @settings == old @settings
 
+  if @start is none { @start = time }
   slice = @settings.slice_at(time)
   if slice > @last_slice() { @advance(slice - @last_slice()) }
 
@@ -135,6 +138,51 @@ pub fn Board.range(self, question: Str, window: Window) -> Range {
   }
 
   Range { low, high }
+}
+
+// The questions that have a counter in the recent window.
+pub fn Board.recent_questions(self) -> Set<Text> {
+  claim every question: Text {
+    result.has(question) or @true_count(question, :recent) <= @recent_ceiling()
+  }
+
+  (start, end) = @positions(:recent)
+  var questions = Set<Text>()
+  for at in start..end {
+    invariant every question: Text {
+      questions.has(question)
+        or count_in(@views, question, @first_slice + start, @first_slice + at)
+          <= @slices[start..at].sum(slice => slice.ceiling)
+    }
+
+    prove every question: Text {
+      count_in(@views, question, @first_slice + start, @first_slice + at + 1)
+        == count_in(@views, question, @first_slice + start, @first_slice + at)
+          + @slices[at].views.count_of(question)
+    } by {
+      counts_add_up(
+        @views,
+        question,
+        @first_slice + start,
+        @first_slice + at,
+        @first_slice + at + 1,
+      )
+    }
+
+    questions.extend(@slices[at].counters.keys())
+  }
+
+  questions
+}
+
+// The most recent views that any other question can have had.
+pub fn Board.recent_ceiling(self) -> Int {
+  @slices[@settings.slices_per_window..].sum(slice => slice.ceiling)
+}
+
+// Whether the views go back far enough for the earlier counts to be complete.
+pub fn Board.covers_earlier_window(self) -> Bool {
+  @start is some(start) and start.micros() <= @first_slice * @settings.slice_length.micros()
 }
 
 pub fn Board.counters_in_use(self) -> Int {

@@ -1,0 +1,88 @@
+// What the board can say for sure at one moment: each question's counts, its rank and its trend.
+import ./board { Board }
+import ./ranks { Rank }
+import ./summary { Range }
+
+pub type Trend =
+  // The recent count is higher by at least this much.
+  | rising(Int)
+  | not_rising
+  | too_close
+  // The file began after the earlier window did, so the earlier count could be anything.
+  | too_early
+
+pub data Row { question: Text, recent: Range, earlier: Range, trend: Trend, rank: Rank }
+
+pub data Chart {
+  // There's one for each question that has a counter in the recent window.
+  rows: List<Row> = [],
+  // The most recent views that a question with no row can have had.
+  unlisted_ceiling: Int = 0,
+}
+
+pub fn trend_of(recent: Range, earlier: Range, has_history: Bool) -> Trend {
+  claim (result is :rising(_)) == (has_history and recent.low > earlier.high)
+
+  if not has_history {
+    :too_early
+  } else if recent.low > earlier.high {
+    :rising(recent.low - earlier.high)
+  } else if recent.high <= earlier.low {
+    :not_rising
+  } else {
+    :too_close
+  }
+}
+
+pub spec fn is_truthful(row: Row, board: Board) -> Bool {
+  recent = board.true_count(row.question, :recent)
+  earlier = board.true_count(row.question, :earlier)
+  row.recent.includes(recent) and row.earlier.includes(earlier) and match row.trend {
+    :rising(gain) => row.recent.low > row.earlier.high and recent - earlier >= gain >= 1
+    :not_rising => recent <= earlier
+    :too_close | :too_early => true
+  }
+}
+
+pub fn Chart.of(board: Board) -> Chart {
+  claim every row in result.rows { is_truthful(row, board) }
+  claim every question: Text {
+    result.rows.any(row => row.question == question)
+      or board.true_count(question, :recent) <= result.unlisted_ceiling
+  }
+
+  // No question is listed twice, and each one's true place is within its rank.
+  claim every i in 0..result.rows.size {
+    every j in 0..i { result.rows[i].question != result.rows[j].question }
+  }
+
+  claim every at, row in result.rows {
+    row.rank.allows(true_counts(board, result.rows), at, result.unlisted_ceiling)
+  }
+
+  questions = board.recent_questions().keys()
+  ranges = questions.map(question => board.range(question, :recent))
+  unlisted_ceiling = board.recent_ceiling()
+  spec counts = questions.map(question => board.true_count(question, :recent))
+  places = ranks.of(ranges, unlisted_ceiling)
+  proof ranks.ranks_allow_the_truth(ranges, unlisted_ceiling, places, counts)
+
+  has_history = board.covers_earlier_window()
+  rows = List.filled_by(questions.size, at => {
+    earlier = board.range(questions[at], :earlier)
+    Row {
+      question: questions[at],
+      recent: ranges[at],
+      earlier,
+      trend: trend_of(ranges[at], earlier, has_history),
+      rank: places[at],
+    }
+  })
+
+  prove true_counts(board, rows) == counts
+  Chart { rows, unlisted_ceiling }
+}
+
+pub spec fn true_counts(board: Board, rows: [Row]) -> [Int] {
+  rows.map(row => board.true_count(row.question, :recent))
+}
