@@ -3,7 +3,10 @@
 // Time comes from the views. The slice of the latest view is the last one of the recent window.
 import ./summary { Range, Summary }
 
-pub type SliceLength = Duration where it >= 1s, "must be at least 1s"
+pub type SliceLength = Duration
+  where it >= 1s and it.micros() % 1_000_000 == 0,
+    "must be a whole number of seconds, and at least 1s"
+
 pub type WindowSize = Size where it >= 1, "must be at least 1"
 
 pub data Settings { max_counters: Size, slice_length: SliceLength, slices_per_window: WindowSize }

@@ -1,0 +1,24 @@
+// One line of the file: a time, white space, and then the question that was viewed.
+import time
+
+pub data PageView { time: Moment, question: Str }
+
+const separators = ascii_set(" \t")
+
+pub fn parse(line: [u8]) -> PageView? {
+  text = (try line.utf8()).trim()
+  gap = try text.find_in(separators)
+  PageView { time: try parse_time(text[..gap]), question: text[gap..].trim_start() }
+}
+
+// A time is in Unix seconds, which may have a fraction, or in RFC 3339.
+fn parse_time(text: Str) -> Moment? {
+  (whole, fraction) = text.cut('.')
+  seconds = whole.parse_digits(10) else return time.parse(text)
+  moment = try Moment.checked_from_seconds(try Int.of(seconds))
+  digits = fraction else return moment
+  if digits.is_empty() or not digits.bytes.all(digit => digit.is_digit()) { return none }
+
+  // Slices are whole seconds, so the fraction can't matter.
+  moment
+}

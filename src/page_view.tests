@@ -1,0 +1,33 @@
+const noon = Moment.from_seconds(1_799_323_200)
+
+test "a time is in Unix seconds or RFC 3339" {
+  time = each("1799323200", "1799323200.999", "2027-01-07T12:00:00Z", "2027-01-07T13:00:00+01:00")
+  expect parse("{time} /q/42") == PageView { time: noon, question: "/q/42" }
+}
+
+test "the question is the rest of the line, without the white space around it" {
+  expect parse(" 1799323200\t Why is 0.1 + 0.2 ≠ 0.3? ")?.question == "Why is 0.1 + 0.2 ≠ 0.3?"
+}
+
+test "a line needs a real time and a question" {
+  line = each(
+    "",
+    "1799323200",
+    "1799323200 \t",
+    "/q/42 1799323200",
+    "-5 /q/42",
+    "12. /q/42",
+    "12.x /q/42",
+    "2027-02-30T12:00:00Z /q/42",
+    "9999999999999 /q/42",
+    "18446744073709551615 /q/42",
+    "99999999999999999999999 /q/42",
+  )
+  expect parse(line) is none
+}
+
+test "a line that isn't UTF-8 is refused" { expect parse(concat(["12 q", [u8(0xff)]])) is none }
+
+test "any bytes either parse or are refused" (line: List<u8>) {
+  if parse(line) is some(view) { expect not view.question.is_blank() }
+}
