@@ -3,10 +3,11 @@ import time
 
 pub data PageView { time: Moment, question: Str }
 
+const byte_order_mark = "\u{feff}"
 const separators = ascii_set(" \t")
 
 pub fn parse(line: [u8]) -> PageView? {
-  text = (try line.utf8()).trim()
+  text = (try line.utf8()).trim_prefix(byte_order_mark).trim()
   gap = try text.find_in(separators)
   PageView { time: try parse_time(text[..gap]), question: text[gap..].trim_start() }
 }

@@ -28,6 +28,14 @@ test "a line needs a real time and a question" {
 
 test "a line that isn't UTF-8 is refused" { expect parse(concat(["12 q", [u8(0xff)]])) is none }
 
-test "any bytes either parse or are refused" (line: List<u8>) {
-  if parse(line) is some(view) { expect not view.question.is_blank() }
+test "any bytes after a time are a question, unless they're blank or aren't UTF-8" (
+  rest: List<u8>,
+) {
+  is_question = rest.utf8() is some(text) and not text.trim().is_empty()
+  expect (parse(concat(["12 ", rest])) is not none) == is_question
+  _ = parse(rest)  // This mustn't panic.
+}
+
+test "a byte-order mark doesn't spoil the first line" {
+  expect parse("\u{feff}12 a")?.question == "a"
 }
