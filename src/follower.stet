@@ -1,0 +1,59 @@
+// Reads a file's lines as it grows, and notices if it's replaced, cut short or rewritten.
+import io
+import streams { LineReader }
+
+// Memory is meant to be fixed, so a line with no end mustn't be kept.
+const max_line_bytes = 64 << 10
+
+const checked_bytes = 256
+
+pub type Follower {
+  file: io.File,
+  lines: LineReader = LineReader.new(max_line_bytes),
+  // How far the file has been read.
+  pub readonly offset: Size = 0,
+  // The bytes just before `offset`. A file that was rewritten in place is unlikely to have them.
+  last_bytes: List<u8> = [],
+}
+
+pub fn Follower.open(path: Path) -> Follower {
+  file = io.open(path)
+  kind = file.stat().kind
+  if kind is not :file {
+    fail file.error(if kind is :folder { :is_folder } else { :not_file })
+  }
+
+  Follower { file }
+}
+
+// Whether the file at `path` no longer starts with what was read. If nothing is there, as in the
+// middle of a rotation, the open file is still the one to follow.
+pub fn Follower.is_replaced(self, path: Path) -> Bool {
+  if io.stat(path) is some(current) and not current.is_same_file(@file.stat()) { return true }
+  @file.read_exact(@offset - @last_bytes.size, @last_bytes.size) != @last_bytes
+}
+
+pub fn Follower.file_size(self) -> Size { @file.size() }
+
+// Reads one more chunk, and passes on each line that it completes, or none for one that's too long.
+// An unfinished line is kept until its end arrives. Returns false if the file has no more to add.
+pub fn Follower.read_chunk(edit self, on_line: fn([u8]?)) -> Bool {
+  // The chunk overlaps the last one, in case the file has been rewritten since `is_replaced`.
+  overlap = @last_bytes.size
+  var chunk = List<u8>()
+  _ = @file.read_more(@offset - overlap, edit chunk)
+  if chunk.size <= overlap or not chunk.starts_with(@last_bytes) { return false }
+
+  @last_bytes = chunk.last_items(checked_bytes)
+  chunk.remove_range(0, overlap)
+  @offset += chunk.size
+  loop {
+    has_line = @lines.next_from_buffer(edit chunk, false) catch streams.LineTooLong(_) {
+      on_line(none)
+      continue
+    }
+
+    if not has_line { return true }
+    on_line(@lines.line())
+  }
+}

@@ -1,0 +1,67 @@
+import system { FakeDisk }
+
+with Fs, Disk, FileInfo, FileControl = FakeDisk.new()
+
+const path: Path = "views.log"
+
+fn following(contents: Str) -> Follower {
+  io.save(path, contents)
+  Follower.open(path)
+}
+
+fn Follower.new_lines(edit self) -> List<Text> {
+  var lines = List<Text>()
+  while @read_chunk(line => lines.push((line else "too long").utf8_lossy())) {}
+  lines
+}
+
+test "half a line waits for the rest" {
+  var follower = following("one\r\ntw")
+  expect follower.new_lines() == ["one"] and follower.new_lines() == []
+
+  io.open_to_write(path).add("o\nthree\n")
+  expect not follower.is_replaced(path)
+  expect follower.new_lines() == ["two", "three"]
+}
+
+test "a line that's too long is reported once, and reading goes on" {
+  longest = "x".repeat(max_line_bytes - 1)
+  var follower = following("{longest}\n{longest}x\n{longest.repeat(9)}\nlast\n")
+  expect follower.new_lines() == [longest, "too long", "too long", "last"]
+}
+
+test "a file that's cut short or rewritten in place is noticed" {
+  var follower = following("one\ntwo\n")
+  _ = follower.new_lines()
+  file = io.open_to_write(path)
+  file.resize(0)
+  file.add(each("", "one\n", "six\nten\n", "three\nfour\nfive\n"))
+  expect follower.new_lines() == [] and follower.is_replaced(path)
+}
+
+test "a rotated file is followed until a new one takes its name" {
+  var follower = following("one\n")
+  io.rename(path, "old.log")
+  expect not follower.is_replaced(path) and follower.new_lines() == ["one"]
+
+  io.save(path, "one\n")
+  expect follower.is_replaced(path)
+}
+
+test "a folder can't be followed" {
+  io.make_folders(path)
+  expect Follower.open(path) fails io.Error { reason: :is_folder, .. }
+}
+
+test "it doesn't matter how the writes are split" (writes: List<List<Bool>>) {
+  var follower = following(""), written = "", lines = List<Text>()
+  for write in writes {
+    text = write.map(is_end => if is_end { "\n" } else { "x" }).join("")
+    io.open_to_write(path).add(text)
+    written.add(text)
+    expect not follower.is_replaced(path)
+    lines.append(follower.new_lines())
+  }
+
+  expect lines.map(line => "{line}\n").join("") == written.trim_end_chars("x")
+}
