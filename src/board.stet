@@ -42,6 +42,7 @@ pub type Board {
   pub readonly first_slice: Int = before_all_slices,
   // The time of the first view that was added.
   pub readonly start: Moment? = none,
+  pub readonly latest: Moment? = none,
   // Every view that was added. It exists only in proofs, where it defines the true counts.
   pub readonly views: ProofOnly<List<View>> = proof_only([]),
 }
@@ -87,6 +88,7 @@ pub fn Board.add(edit self, time: Moment, question: Str) -> Bool {
   claim @settings == old @settings
 
   if @start is none { @start = time }
+  @latest = max(time, @latest else time)
   slice = @settings.slice_at(time)
   if slice > @last_slice() { @advance(slice - @last_slice()) }
 
@@ -183,9 +185,14 @@ pub fn Board.recent_ceiling(self) -> Int {
   @slices[@settings.slices_per_window..].sum(slice => slice.ceiling)
 }
 
+// An empty board's windows begin at the earliest Moment that there is.
+pub fn Board.window_start(self, window: Window) -> Moment {
+  Moment.epoch() + @settings.slice_length * (@first_slice + @positions(window).0)
+}
+
 // Whether the views go back far enough for the earlier counts to be complete.
 pub fn Board.covers_earlier_window(self) -> Bool {
-  @start is some(start) and start.micros() <= @first_slice * @settings.slice_length.micros()
+  @start is some(start) and start <= @window_start(:earlier)
 }
 
 pub fn Board.counters_in_use(self) -> Int {

@@ -1,0 +1,86 @@
+// Keeps a tally up with its file, a little at a time, so that the keys still work during a backlog.
+//
+// It reads in rounds. Each goes as far as the file reached when the round began, and then takes a
+// snapshot. So the screen never shows counts from the middle of a backlog.
+import ./board { Settings }
+import ./chart { Chart }
+import ./follower { Follower }
+import ./tally { Skipped, Tally }
+
+// This takes about as long as a frame.
+const bytes_per_poll = 2 << 20
+
+// The earlier window runs up to `recent_start`, and the recent one from there to `latest_view`.
+pub data Times { earlier_start: Moment, recent_start: Moment, latest_view: Moment }
+
+pub data Snapshot {
+  chart: Chart = Chart {},
+  times: Times? = none,
+  counters_in_use: Int = 0,
+  skipped: Skipped = Skipped {},
+}
+
+data Round { start: Size, end: Size }
+
+pub type Feed {
+  pub readonly path: Path,
+  pub readonly tally: Tally,
+  // When the board last had to start again, because the file was replaced.
+  pub readonly restarted: Moment? = none,
+  follower: Follower,
+  round: Round? = none,
+  needs_snapshot: Bool = true,
+}
+
+pub fn Feed.open(path: Path, settings: Settings) -> Feed {
+  Feed { path, tally: Tally.new(settings), follower: Follower.open(path) }
+}
+
+// Returns a snapshot if there's something new to show. After a failure, it can be called again.
+pub fn Feed.poll(edit self, now: Moment, max_bytes: Size = bytes_per_poll) -> Snapshot? {
+  if @follower.is_replaced(@path) {
+    @restart(now)
+    return Snapshot {}
+  }
+
+  round = @round else Round { start: @follower.offset, end: @follower.file_size() }
+  @round = round
+  pause_at = @follower.offset + max_bytes
+  while @follower.offset < round.end {
+    if @follower.offset >= pause_at { return none }
+    @needs_snapshot = true
+    if not @follower.read_chunk(line => @tally.add_line(line, now)) {
+      @round = none  // The file has changed under this round, and the next poll will find out how.
+      return none
+    }
+  }
+
+  @round = none
+  if replace(edit @needs_snapshot, false) { @snapshot() } else { none }
+}
+
+// The new file may repeat or leave out views of the old one, so none of the counts can be kept.
+fn Feed.restart(edit self, now: Moment) {
+  self = Feed { ..Feed.open(@path, @tally.board.settings), restarted: now }
+}
+
+// How much of this round has been read, or none between rounds.
+pub fn Feed.percent_read(self) -> Int? {
+  round = try @round
+  if round.end <= @follower.offset { return none }
+  100 * (@follower.offset - round.start) / (round.end - round.start)
+}
+
+fn Feed.snapshot(self) -> Snapshot {
+  counts = @tally.board
+  Snapshot {
+    chart: Chart.of(counts),
+    times: counts.latest.map(latest_view => Times {
+      earlier_start: counts.window_start(:earlier),
+      recent_start: counts.window_start(:recent),
+      latest_view,
+    }),
+    counters_in_use: counts.counters_in_use(),
+    skipped: @tally.skipped,
+  }
+}

@@ -1,0 +1,66 @@
+import io
+import system { FakeDisk }
+import ./summary { Range }
+
+with Fs, Disk, FileInfo, FileControl = FakeDisk.new()
+
+const path: Path = "views.log"
+const settings = Settings { max_counters: 8, slice_length: 10s, slices_per_window: 2 }
+const now = Moment.from_seconds(1000)
+
+fn feed_of(contents: Str) -> Feed {
+  io.save(path, contents)
+  Feed.open(path, settings)
+}
+
+fn Feed.next_snapshot(edit self) -> Snapshot { @poll(now) else panic("there's nothing new") }
+
+fn Snapshot.recent(self, question: Str) -> Range? {
+  @chart.rows.first_where(row => row.question == question)?.recent
+}
+
+fn exactly(count: Int) -> Range { Range { low: count, high: count } }
+
+test "there's a snapshot at first, and then only when the file grows" {
+  var feed = feed_of("")
+  expect feed.poll(now) == Snapshot {}
+  expect feed.poll(now) is none
+
+  io.open_to_write(path).add("135 a\n131 a\nwhat\n")
+  snapshot = feed.next_snapshot()
+  expect snapshot.recent("a") == exactly(2) and snapshot.skipped == Skipped { unreadable: 1 }
+  expect snapshot.times == Times {
+    earlier_start: Moment.from_seconds(100),
+    recent_start: Moment.from_seconds(120),
+    latest_view: Moment.from_seconds(135),
+  }
+
+  expect feed.poll(now) is none
+}
+
+test "a backlog is read in steps, and a busy writer can't hold up the snapshot" {
+  var feed = feed_of("100 a\n".repeat(5000)), percents = List<Int>()
+  while feed.poll(now, max_bytes: 1) is none {
+    percents.push(feed.percent_read() else panic("the round is over"))
+    io.open_to_write(path).add("100 b\n".repeat(5000))
+  }
+
+  expect 1 <= percents.size <= 4 and percents.is_sorted() and feed.percent_read() is none
+}
+
+test "a file that's replaced isn't counted on top of the old one" {
+  var feed = feed_of("100 a\n100 a\n")
+  _ = feed.next_snapshot()
+  io.save(path, "100 a\n100 a\n100 a\n")
+  expect feed.poll(now) == Snapshot {} and feed.restarted == now
+  expect feed.next_snapshot().recent("a") == exactly(3)
+}
+
+test "a failed read loses nothing, and counts nothing twice" {
+  var feed = feed_of("100 a\n".repeat(5000))
+  expect feed.poll(now, max_bytes: 1) is none
+  Fs.denied = ["views.log"]
+  expect feed.poll(now) fails io.Error { reason: :denied, .. }
+  Fs.denied = []
+  expect feed.next_snapshot().recent("a") == exactly(5000)
+}
