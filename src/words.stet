@@ -1,0 +1,57 @@
+// How counts, ranks, trends and times are written.
+import time
+import ./chart { Trend }
+import ./ranks { Rank }
+import ./summary { Range }
+import ./tally { Skipped }
+
+// The ends are never rounded, since the true count could then be outside them.
+pub fn range(count: Range) -> Text {
+  if count.is_exact() { return count.low.with_commas() }
+  "{count.low.with_commas()}–{count.high.with_commas()}"
+}
+
+pub fn rank(place: Rank) -> Text {
+  worst = place.worst else return "{place.best}+"
+  if worst == place.best { "{worst}" } else { "{place.best}–{worst}" }
+}
+
+pub fn trend(change: Trend) -> Text {
+  match change {
+    :rising(gain) => "▲ +{gain.with_commas()}"
+    :not_rising => "not rising"
+    :too_close => "unclear"
+    :too_early => "too early"
+  }
+}
+
+pub fn clock(moment: Moment) -> Text { time.format(moment)[11..19] }
+
+// Rounds down to the largest unit that fits twice.
+pub fn age(length: Duration) -> Text {
+  for (unit, name) in [(24h, "days"), (1h, "h"), (1m, "min")] {
+    if length >= unit * 2 { return "{(length / unit).with_commas()} {name}" }
+  }
+
+  "{length.seconds()} s"
+}
+
+// Returns none if no line was skipped.
+pub fn skipped(lines: Skipped) -> Text? {
+  reasons = [
+    (lines.unreadable, "not TIME QUESTION"),
+    (lines.too_old, "too old"),
+    (lines.in_the_future, "in the future"),
+  ].filter_map(((count, reason)) => if count > 0 { "{count.with_commas()} {reason}" } else { none })
+  if reasons.is_empty() { none } else { "Lines skipped: {reasons.join(", ")}" }
+}
+
+expect range(Range { low: 999, high: 1001 }) == "999–1,001"
+expect range(Range { low: 7, high: 7 }) == "7"
+expect rank(Rank { best: 2, worst: 2 }) == "2" and rank(Rank { best: 2, worst: 4 }) == "2–4"
+expect rank(Rank { best: 9, worst: none }) == "9+"
+expect age(119s) == "119 s" and age(2m) == "2 min" and age(50h) == "2 days"
+expect skipped(Skipped {}) is none
+
+expect skipped(Skipped { too_old: 2, in_the_future: 1 })
+  == "Lines skipped: 2 too old, 1 in the future"
