@@ -1,7 +1,8 @@
 // The counters for the latest slices of time: a recent window, and the earlier one before it.
 //
 // Time comes from the views. The slice of the latest view is the last one of the recent window.
-import ./summary { Range, Summary }
+import ./summary { Range }
+import ./time_slice { TimeSlice }
 
 pub type SliceLength = Duration
   where it >= 1s and it.micros() % 1_000_000 == 0,
@@ -21,6 +22,9 @@ pub fn Settings.counters_per_slice(self) -> Size {
   @max_counters / @slice_count()
 }
 
+// A pin takes a counter in every slice, and one has to be left for all the other questions.
+pub fn Settings.max_pins(self) -> Size { @counters_per_slice() - 1 }
+
 // Slices are numbered from the start of 1970.
 pub fn Settings.slice_at(self, time: Moment) -> Int {
   claim result * @slice_length.micros() <= time.micros() < (result + 1) * @slice_length.micros()
@@ -37,8 +41,10 @@ const before_all_slices = -(1 << 60)
 
 pub type Board {
   pub readonly settings: Settings,
+  // The questions that are counted exactly. They can't change, since their past would be unknown.
+  pub readonly pins: Set<Text>,
   // The oldest comes first, and its number is `first_slice`.
-  pub readonly slices: List<Summary>,
+  pub readonly slices: List<TimeSlice>,
   pub readonly first_slice: Int = before_all_slices,
   // The time of the first view that was added.
   pub readonly start: Moment? = none,
@@ -47,7 +53,8 @@ pub type Board {
   pub readonly views: ProofOnly<List<View>> = proof_only([]),
 }
   claim @slices.size == @settings.slice_count()
-  claim every slice in @slices { slice.capacity == @settings.counters_per_slice() }
+  claim @pins.size <= @settings.max_pins()
+  claim every slice in @slices { slice.is_for(@settings.counters_per_slice(), @pins) }
   claim every view in @views { view.slice < @first_slice + @slices.size }
   claim every at in 0..@slices.size {
     every question: Text {
@@ -69,12 +76,14 @@ pub spec fn Board.true_count(self, question: Str, window: Window) -> Int {
   }
 }
 
-pub fn Board.new(settings: Settings) -> Board {
-  claim result.settings == settings and result.views.is_empty()
+pub fn Board.new(settings: Settings, pins: Set<Text> = Set()) -> Board {
+  require pins.size <= settings.max_pins()
+  claim result.settings == settings and result.pins == pins and result.views.is_empty()
 
   Board {
     settings,
-    slices: List.filled(settings.slice_count(), Summary.new(settings.counters_per_slice())),
+    pins,
+    slices: List.filled(settings.slice_count(), TimeSlice.new(settings.counters_per_slice(), pins)),
   }
 }
 
@@ -85,7 +94,7 @@ pub fn Board.add(edit self, time: Moment, question: Str) -> Bool {
   claim @views == old @views + [View { slice: @settings.slice_at(time), question }]
   claim @last_slice() == max((old self).last_slice(), @settings.slice_at(time))
   claim result == (@settings.slice_at(time) >= @first_slice)
-  claim @settings == old @settings
+  claim @settings == old @settings and @pins == old @pins
 
   if @start is none { @start = time }
   @latest = max(time, @latest else time)
@@ -109,7 +118,7 @@ fn Board.advance(edit self, steps: Int) {
 
   count = @slices.size
   @slices.remove_range(0, min(steps, count))
-  @slices.grow_to(count, Summary.new(@settings.counters_per_slice()))
+  @slices.grow_to(count, TimeSlice.new(@settings.counters_per_slice(), @pins))
   @first_slice += steps
 }
 
@@ -124,6 +133,7 @@ pub fn Board.positions(self, window: Window) -> (Size, Size) {
 // Merges what the window's slices know about a question.
 pub fn Board.range(self, question: Str, window: Window) -> Range {
   claim result.includes(@true_count(question, window))
+  claim if @pins.has(question) { result.low == result.high }
 
   (start, end) = @positions(window)
   var low = 0, high = 0
@@ -151,13 +161,15 @@ pub fn Board.recent_questions(self) -> Set<Text> {
     result.has(question) or @true_count(question, :recent) <= @recent_ceiling()
   }
 
+  claim every pin in @pins { result.has(pin) }
+
   (start, end) = @positions(:recent)
   var questions = Set<Text>()
   for at in start..end {
     invariant every question: Text {
       questions.has(question)
         or count_in(@views, question, @first_slice + start, @first_slice + at)
-          <= @slices[start..at].sum(slice => slice.ceiling)
+          <= @slices[start..at].sum(slice => slice.others.ceiling)
     }
 
     prove every question: Text {
@@ -174,7 +186,7 @@ pub fn Board.recent_questions(self) -> Set<Text> {
       )
     }
 
-    questions.extend(@slices[at].counters.keys())
+    questions.extend(@slices[at].questions())
   }
 
   questions
@@ -182,7 +194,7 @@ pub fn Board.recent_questions(self) -> Set<Text> {
 
 // The most recent views that any other question can have had.
 pub fn Board.recent_ceiling(self) -> Int {
-  @slices[@settings.slices_per_window..].sum(slice => slice.ceiling)
+  @slices[@settings.slices_per_window..].sum(slice => slice.others.ceiling)
 }
 
 // An empty board's windows begin at the earliest Moment that there is.
@@ -198,7 +210,7 @@ pub fn Board.covers_earlier_window(self) -> Bool {
 pub fn Board.counters_in_use(self) -> Int {
   claim result <= @settings.max_counters
 
-  @slices.sum(slice => slice.counters.size)
+  @slices.sum(slice => slice.counters_in_use())
 }
 
 proof fn counts_add_up(views: [View], question: Str, from: Int, middle: Int, to: Int) {

@@ -1,6 +1,6 @@
 // Each window is two slices of ten seconds.
-fn board_with(max_counters: Size) -> Board {
-  Board.new(Settings { max_counters, slice_length: 10s, slices_per_window: 2 })
+fn board_with(max_counters: Size, pins: [Text] = []) -> Board {
+  Board.new(Settings { max_counters, slice_length: 10s, slices_per_window: 2 }, Set.of(pins))
 }
 
 fn Board.add_at(edit self, second: Int, questions: Str) {
@@ -44,15 +44,28 @@ test "a gap of centuries empties the board in one step" {
   expect board.counters_in_use() == 1 and board.range("b", :recent) == exactly(1)
 }
 
+test "a pinned question keeps its counter, however rare it is" {
+  var board = board_with(8, ["rare"])
+  board.add_at(100, "a a rare b b c c")
+  board.add_at(120, "d e f")
+  expect board.range("rare", :earlier) == exactly(1) and board.range("rare", :recent) == exactly(0)
+  expect board.recent_questions() == Set.of(["rare", "f"])
+
+  // The pin has one in each of the four slices, and the others use the second in two of them.
+  expect board.counters_in_use() == 6
+}
+
 type Second = Int where -20 <= it < 60
 type Question = Int where 0 <= it < 6
 type Limit = Size where 4 <= it <= 20
 
 test "ranges hold the true counts, within the limit" (
   limit: Limit,
+  wanted_pins: List<Question>,
   views: List<(Second, Question)>,
 ) {
-  var board = board_with(limit), latest = -20
+  pins = Set.of(wanted_pins).keys().first_items(limit / 4 - 1).map(pin => "{pin}")
+  var board = board_with(limit, pins), latest = -20
   for (second, question) in views {
     _ = board.add(Moment.from_seconds(second), "{question}")
     latest = max(latest, second)
@@ -65,7 +78,8 @@ test "ranges hold the true counts, within the limit" (
     for question in 0..6 {
       range = board.range("{question}", window)
       expect range.low <= in_window.count(view => view.1 == question) <= range.high
-      expect range.high - range.low <= in_window.size / (limit / 4)
+      expect range.high - range.low <= in_window.size / (limit / 4 - pins.size)
+      if pins.has("{question}") { expect range.is_exact() }
     }
   }
 }

@@ -11,7 +11,14 @@ pub type Trend =
   // The file began after the earlier window did, so the earlier count could be anything.
   | too_early
 
-pub data Row { question: Text, recent: Range, earlier: Range, trend: Trend, rank: Rank }
+pub data Row {
+  question: Text,
+  is_pinned: Bool,
+  recent: Range,
+  earlier: Range,
+  trend: Trend,
+  rank: Rank,
+}
 
 pub data Chart {
   // There's one for each question that has a counter in the recent window.
@@ -51,6 +58,17 @@ pub fn Chart.of(board: Board) -> Chart {
       or board.true_count(question, :recent) <= result.unlisted_ceiling
   }
 
+  // Every pin is listed, and a row that's marked as pinned is exact.
+  claim every pin in board.pins {
+    result.rows.any(row => row.question == pin and row.is_pinned)
+  }
+
+  claim every row in result.rows {
+    if row.is_pinned {
+      row.recent.low == row.recent.high and row.earlier.low == row.earlier.high
+    }
+  }
+
   // No question is listed twice, and each one's true place is within its rank.
   claim every i in 0..result.rows.size {
     every j in 0..i { result.rows[i].question != result.rows[j].question }
@@ -72,6 +90,7 @@ pub fn Chart.of(board: Board) -> Chart {
     earlier = board.range(questions[at], :earlier)
     Row {
       question: questions[at],
+      is_pinned: board.pins.has(questions[at]),
       recent: ranges[at],
       earlier,
       trend: trend_of(ranges[at], earlier, has_history),
