@@ -29,11 +29,13 @@ pub type Feed {
   pub readonly restarted: Moment? = none,
   follower: Follower,
   round: Round? = none,
+  // Where the follower has to go back to, because the pins have changed.
+  recount_from: Size? = none,
   needs_snapshot: Bool = true,
 }
 
-pub fn Feed.open(path: Path, settings: Settings) -> Feed {
-  Feed { path, tally: Tally.new(settings), follower: Follower.open(path) }
+pub fn Feed.open(path: Path, settings: Settings, pins: Set<Text> = Set()) -> Feed {
+  Feed { path, tally: Tally.new(settings, pins), follower: Follower.open(path) }
 }
 
 // Returns a snapshot if there's something new to show. After a failure, it can be called again.
@@ -41,6 +43,11 @@ pub fn Feed.poll(edit self, now: Moment, max_bytes: Size = bytes_per_poll) -> Sn
   if @follower.is_replaced(@path) {
     @restart(now)
     return Snapshot {}
+  }
+
+  if @recount_from is some(offset) {
+    @follower.rewind(offset)
+    (@recount_from, @round, @needs_snapshot) = (none, none, true)
   }
 
   round = @round else Round { start: @follower.offset, end: @follower.file_size() }
@@ -61,7 +68,18 @@ pub fn Feed.poll(edit self, now: Moment, max_bytes: Size = bytes_per_poll) -> Sn
 
 // The new file may repeat or leave out views of the old one, so none of the counts can be kept.
 fn Feed.restart(edit self, now: Moment) {
-  self = Feed { ..Feed.open(@path, @tally.board.settings), restarted: now }
+  self = Feed { ..Feed.open(@path, @tally.board.settings, @tally.board.pins), restarted: now }
+}
+
+// Pins or unpins a question. The next round counts the board's views again, so that a pin is exact
+// for the past too. Returns false if there's no counter to spare for another pin.
+pub fn Feed.toggle_pin(edit self, question: Str) -> Bool {
+  var pins = copy @tally.board.pins
+  if pins.has(question) { _ = pins.swap_remove(question) } else { pins.add(question) }
+  if pins.size > @tally.board.settings.max_pins() { return false }
+
+  @recount_from = @tally.rewind(pins)
+  true
 }
 
 // How much of this round has been read, or none between rounds.

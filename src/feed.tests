@@ -64,3 +64,52 @@ test "a failed read loses nothing, and counts nothing twice" {
   Fs.denied = []
   expect feed.next_snapshot().recent("a") == exactly(5000)
 }
+
+test "a pin makes the past exact, and there's no snapshot until it has" {
+  var feed = feed_of("100 a\n100 b\n100 c\n".repeat(2000))
+  expect feed.next_snapshot().recent("a") != exactly(2000)
+  expect feed.toggle_pin("a") and feed.poll(now, max_bytes: 1) is none
+  expect feed.next_snapshot().recent("a") == exactly(2000)
+}
+
+test "a pin is refused if it would take a slice's last shared counter" {
+  var feed = feed_of("100 a\n")
+  expect feed.toggle_pin("a") and not feed.toggle_pin("b")
+  expect feed.toggle_pin("a") and feed.toggle_pin("b")
+}
+
+test "pins outlast a file that's replaced" {
+  var feed = feed_of("100 x\n200 y\n300 z\n")
+  _ = feed.next_snapshot()
+  expect feed.toggle_pin("a")
+  io.save(path, "100 a\n100 b\n100 c\n")
+  expect feed.poll(now) == Snapshot {} and feed.next_snapshot().recent("a") == exactly(1)
+}
+
+type Question = Int where 0 <= it < 5
+type Jump = Int where -45 <= it <= 25
+type Step = view(Jump, Question) | nonsense | padding | pin(Question) | poll_a_little | poll
+
+test "pinning at any time gives what pinning from the start would have" (steps: List<Step>) {
+  roomy = Settings { ..settings, max_counters: 12 }
+  io.save(path, "")
+  var feed = Feed.open(path, roomy), latest = 100
+  for step in steps {
+    match step {
+      :view(jump, question) => {
+        io.open_to_write(path).add("{latest + jump} {question}\n")
+        latest += max(jump, 0)
+      }
+      :nonsense => io.open_to_write(path).add("oops\n")
+      :padding => io.open_to_write(path).add(" ".repeat(9000) + "\n")  // This is over one chunk.
+      :pin(question) => _ = feed.toggle_pin("{question}")
+      :poll_a_little => _ = feed.poll(now, max_bytes: 1)
+      :poll => _ = feed.poll(now)
+    }
+  }
+
+  // The first poll may only finish an old round.
+  for _ in 0..2 { _ = feed.poll(now) }
+  var fresh = Feed.open(path, roomy, feed.tally.board.pins)
+  expect feed.snapshot() == fresh.next_snapshot()
+}

@@ -7,9 +7,14 @@ const max_line_bytes = 64 << 10
 
 const checked_bytes = 256
 
+// `offset` is where the line begins in the file.
+pub data Line { offset: Size, bytes: [u8] }
+
 pub type Follower {
   file: io.File,
   lines: LineReader = LineReader.new(max_line_bytes),
+  // Where `lines` began to read.
+  lines_start: Size = 0,
   // How far the file has been read.
   pub readonly offset: Size = 0,
   // The bytes just before `offset`. A file that was rewritten in place is unlikely to have them.
@@ -35,9 +40,18 @@ pub fn Follower.is_replaced(self, path: Path) -> Bool {
 
 pub fn Follower.file_size(self) -> Size { @file.size() }
 
+// Goes back to the start of a line that was read before.
+pub fn Follower.rewind(edit self, offset: Size) {
+  size = min(offset, checked_bytes)
+  @last_bytes = @file.read_exact(offset - size, size) else fail @file.error(:changed)
+  @lines = LineReader.new(max_line_bytes)
+  @lines_start = offset
+  @offset = offset
+}
+
 // Reads one more chunk, and passes on each line that it completes, or none for one that's too long.
 // An unfinished line is kept until its end arrives. Returns false if the file has no more to add.
-pub fn Follower.read_chunk(edit self, on_line: fn([u8]?)) -> Bool {
+pub fn Follower.read_chunk(edit self, on_line: fn(Line?)) -> Bool {
   // The chunk overlaps the last one, in case the file has been rewritten since `is_replaced`.
   overlap = @last_bytes.size
   var chunk = List<u8>()
@@ -54,6 +68,7 @@ pub fn Follower.read_chunk(edit self, on_line: fn([u8]?)) -> Bool {
     }
 
     if not has_line { return true }
-    on_line(@lines.line())
+    offset = @lines_start + @lines.at - @lines.line_with_ending().size
+    on_line(Line { offset, bytes: @lines.line() })
   }
 }

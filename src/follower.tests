@@ -11,7 +11,7 @@ fn following(contents: Str) -> Follower {
 
 fn Follower.new_lines(edit self) -> List<Text> {
   var lines = List<Text>()
-  while @read_chunk(line => lines.push((line else "too long").utf8_lossy())) {}
+  while @read_chunk(line => lines.push((line?.bytes else "too long").utf8_lossy())) {}
   lines
 }
 
@@ -46,6 +46,20 @@ test "a rotated file is followed until a new one takes its name" {
 
   io.save(path, "one\n")
   expect follower.is_replaced(path)
+}
+
+test "it can go back to any line" {
+  var follower = following("one\r\n{"x".repeat(max_line_bytes * 3)}\ntwo\nsix\nte")
+  var offsets = List<Size>()
+  while follower.read_chunk(line => if line is some(read) { offsets.push(read.offset) }) {}
+
+  follower.rewind(offsets[1])
+  var again = List<Size?>()
+  while follower.read_chunk(line => again.push(line?.offset)) {}
+  expect again == [offsets[1], offsets[2]]
+
+  follower.rewind(offsets[1])
+  expect follower.new_lines() == ["two", "six"] and not follower.is_replaced(path)
 }
 
 test "a folder can't be followed" {

@@ -1,5 +1,7 @@
-// Puts a file's lines on a board, and keeps count of those that can't go there.
+// Puts a file's lines on a board, keeps count of those that can't go there, and knows how much of
+// the file has to be read again to fill the board anew.
 import ./board { Board, Settings }
+import ./follower { Line }
 import ./page_view
 
 // The board moves on to the time of the latest view, so one that's dated years ahead would empty it
@@ -8,21 +10,51 @@ const max_clock_lead = 1m
 
 pub data Skipped { unreadable: Size = 0, too_old: Size = 0, in_the_future: Size = 0 }
 
-pub type Tally { pub readonly board: Board, pub readonly skipped: Skipped = Skipped {} }
+// The line that moved the board on to a slice, and what had been skipped before it. No earlier line
+// is in that slice or a later one.
+data Mark { slice: Int, offset: Size, skipped: Skipped }
 
-pub fn Tally.new(settings: Settings) -> Tally { Tally { board: Board.new(settings) } }
+pub type Tally {
+  pub readonly board: Board,
+  pub readonly skipped: Skipped = Skipped {},
+  // The marks of the board's slices, and the last one from before them. A recount begins there, so
+  // that it too finds that the file covers the earlier window.
+  marks: Deque<Mark> = Deque(),
+}
+
+pub fn Tally.new(settings: Settings, pins: Set<Text> = Set()) -> Tally {
+  Tally { board: Board.new(settings, pins) }
+}
 
 // `line` is none if it was too long to read.
-pub fn Tally.add_line(edit self, line: [u8]?, now: Moment) {
-  if line is some(bytes) and bytes.trim().is_empty() { return }
-  view = page_view.parse(line else []) else {
-    @skipped.unreadable += 1
-    return
-  }
+pub fn Tally.add_line(edit self, line: Line?, now: Moment) {
+  some(Line { offset, bytes }) = line else return @skip_unreadable()
+  if bytes.trim().is_empty() { return }
+  view = page_view.parse(bytes) else return @skip_unreadable()
 
   if view.time > now + max_clock_lead {
     @skipped.in_the_future += 1
-  } else if not @board.add(view.time, view.question) {
+  } else if @board.add(view.time, view.question) {
+    @mark_if_moved(offset)
+  } else {
     @skipped.too_old += 1
   }
+}
+
+fn Tally.skip_unreadable(edit self) { @skipped.unreadable += 1 }
+
+fn Tally.mark_if_moved(edit self, offset: Size) {
+  if @marks.last() is some(last) and last.slice >= @board.last_slice() { return }
+  @marks.push_back(Mark { slice: @board.last_slice(), offset, skipped: @skipped })
+  while @marks.size >= 2 and @marks[1].slice < @board.first_slice { _ = @marks.pop_front() }
+}
+
+// Empties the board and changes its pins. Returns the offset from which to add the lines again.
+pub fn Tally.rewind(edit self, pins: Set<Text>) -> Size {
+  first = copy @marks.first()
+  self = Tally.new(@board.settings, pins)
+  mark = first else return 0
+  @skipped = mark.skipped
+  @marks.push_back(mark)
+  mark.offset
 }

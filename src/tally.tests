@@ -5,7 +5,7 @@ const now = Moment.from_seconds(1000)
 
 fn tally_of(lines: [Str]) -> Tally {
   var tally = Tally.new(settings)
-  for line in lines { tally.add_line(line.bytes, now) }
+  for offset, line in lines { tally.add_line(Line { offset, bytes: line.bytes }, now) }
   tally
 }
 
@@ -23,3 +23,9 @@ test "a view that's dated far ahead doesn't empty the board" {
 }
 
 test "a clock may be a minute ahead" { expect tally_of(["1060 a"]).skipped == Skipped {} }
+
+test "a recount leaves out the lines from before the last slice that left" {
+  var tally = tally_of(["100 a", "oops", "110 a", "111 a", "oops", "125 a", "150 a"])
+  expect tally.rewind(Set()) == 2 and tally.skipped == Skipped { unreadable: 1 }
+  expect tally.rewind(Set()) == 2 and tally.board.counters_in_use() == 0
+}
