@@ -2,11 +2,16 @@
 import ./chart { Row }
 import ./feed { Feed, Snapshot }
 
+// `rising` lists only the rising questions, by how much they've surely gained.
+pub type Order = busiest | rising
+
 pub type App {
   pub readonly feed: Feed,
   pub readonly snapshot: Snapshot = Snapshot {},
   // Why the file couldn't be read at the last try.
   pub readonly problem: Text? = none,
+  pub readonly order: Order = :busiest,
+  pub is_refusing_pin: Bool = false,
   pub selected: Size = 0,
   // The rows on show, as positions in the snapshot's chart.
   listing: List<Size> = [],
@@ -28,18 +33,44 @@ pub fn App.refresh(edit self, now: Moment) {
   if take snapshot is some(new) { @show(new) }
 }
 
+pub fn App.toggle_pin(edit self, now: Moment) {
+  row = @row(@selected) else return
+  @is_refusing_pin = not @feed.toggle_pin(row.question)
+  @refresh(now)
+}
+
+pub fn App.switch_order(edit self) {
+  @order = match @order {
+    :busiest => :rising
+    :rising => :busiest
+  }
+
+  @listing = arrange(@snapshot.chart.rows, @order)
+  @selected = 0
+}
+
 // Rows change places all the time, so the selection goes with its question. On the top row it
 // stays, or it would drag the leaders off the screen of someone who's only watching.
 fn App.show(edit self, take snapshot: Snapshot) {
   followed: Text? = if @selected > 0 { @row(@selected)?.question } else { none }
   @snapshot = snapshot
-  @listing = arrange(@snapshot.chart.rows)
+  @listing = arrange(@snapshot.chart.rows, @order)
   @selected = @listing.find_where(at => @snapshot.chart.rows[at].question == followed)
     else min(@selected, max(@listing.size - 1, 0))
 }
 
-fn arrange(rows: [Row]) -> List<Size> {
+// Pinned questions are always listed, and come first.
+fn arrange(rows: [Row], order: Order) -> List<Size> {
   var listing = List<Size>.filled_by(rows.size, at => at)
-  listing.sort_by(at => (-rows[at].recent.low, -rows[at].recent.high, rows[at].question[..]))
+  if order is :rising {
+    listing.retain(at => rows[at].is_pinned or rows[at].trend is :rising(_))
+  }
+
+  listing.sort_by(at => {
+    row = rows[at]
+    gain = if order is :rising and row.trend is :rising(least) { least } else { 0 }
+    (not row.is_pinned, -gain, -row.recent.low, -row.recent.high, row.question[..])
+  })
+
   listing
 }

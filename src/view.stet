@@ -8,6 +8,7 @@ import ./chart { Row }
 import ./words
 
 const poll_interval = 250ms
+const notice_time = 4s
 
 // A file with no views for this long is no longer called live.
 const quiet_after = 10s
@@ -16,6 +17,7 @@ const dim = Style { dim: true }
 const warning = Style { color: :yellow }
 
 table Column | title: Str | align: ui.Align {
+  pin        | ""         | :left
   rank       | "Rank"     | :right
   question   | "Question" | :left
   recent     | "Recent"   | :right
@@ -31,6 +33,11 @@ pub fn show(edit app: App, now: Moment) {
   heading(app, now)
   if app.row_count() > 0 {
     question_table(edit app)
+  } else if app.snapshot.times is not none {
+    ui.text("\nNo question is surely rising.", align: :center)
+    ui.spacer()
+  } else if has_backlog {
+    ui.spacer()
   } else {
     ui.text("\nNo views yet. Each line of the file should be like this:\n", align: :center)
     ui.label("2027-01-07T12:00:00Z How do I undo a commit?", style: dim, align: :center)
@@ -38,7 +45,32 @@ pub fn show(edit app: App, now: Moment) {
   }
 
   footnotes(app)
+  keys(edit app, now)
+}
+
+fn keys(edit app: App, now: Moment) {
+  is_pinned = app.row(app.selected)?.is_pinned else false
+  if ui.is_pressed(:char('p'), help: if is_pinned { "unpin" } else { "pin, to count exactly" }) {
+    app.toggle_pin(now)
+  }
+
+  if ui.is_pressed(
+    :char('r'),
+    help: if app.order is :rising { "show all" } else { "show rising" },
+  ) {
+    app.switch_order()
+  }
+
   if ui.is_pressed(:char('q'), help: "quit") { ui.quit() }
+
+  if app.is_refusing_pin {
+    ui.text(
+      "No counter is free for another pin. Unpin one, or start with more --counters.",
+      style: warning,
+    )
+    if ui.after("refusal", notice_time) { app.is_refusing_pin = false }
+  }
+
   ui.key_help()
 }
 
@@ -101,13 +133,14 @@ fn question_table(edit app: App) {
 // Numbers get all the room that they need, and the question gets the rest.
 fn column_width(app: App, column: Column) -> ui.Length {
   if column is :question { return :fill }
-  var width = column.title.size
+  var width = max(column.title.size, 1)
   for row in app.snapshot.chart.rows { width = max(width, cell_text(row, column).char_count()) }
   :fixed(width)
 }
 
 fn cell_text(row: Row, column: Column) -> Text {
   match column {
+    :pin => if row.is_pinned { "◆" } else { "" }
     :rank => words.rank(row.rank)
     :question => printf.replace_control_chars(row.question)
     :recent => words.range(row.recent)
@@ -118,6 +151,7 @@ fn cell_text(row: Row, column: Column) -> Text {
 
 fn cell_style(row: Row, column: Column) -> Style {
   match column {
+    :pin => Style { color: :cyan }
     :rank => if row.rank.worst == row.rank.best { Style { bold: true } } else { warning }
     :question | :recent => Style {}
     :earlier => dim

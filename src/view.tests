@@ -106,3 +106,44 @@ test "a question can't send codes to the terminal" {
   var screen = Screen.new(4, "15 a\x1b[2Jb\n")
   expect screen.lines().has("1 a\u{fffd}[2Jb 1 ? too early")
 }
+
+test "p pins the selected question, which is then exact and on top, and p again unpins it" {
+  var screen = Screen.new(3, views(0, "b b x x y y z") + views(15, "a a a a a a b x y z b b"))
+  before = screen.lines()
+  expect before[3..5] == ["1 a 6 0–2 ▲ +4", "2 b 2–4 0–2 unclear"]
+
+  screen.press(down + "p")
+  expect screen.lines()[3] == "◆ 2 b 3 2 ▲ +1"
+  expect screen.selection().contains("◆")
+
+  screen.press("p")
+  expect screen.lines() == before
+}
+
+test "a pin that has no counter is refused, with the reason" {
+  var screen = Screen.new(2, views(15, "a a b"))
+  _ = screen.lines()
+  screen.press("p" + down + "p")
+  lines = screen.lines()
+  expect lines.count(line => line.contains("◆")) == 1
+  expect lines.any(line => line.starts_with("No counter is free"))
+
+  screen.session.advance(notice_time)
+  expect not screen.lines().any(line => line.starts_with("No counter is free"))
+}
+
+test "r lists the rising questions by their gain, and r again lists them all" {
+  var screen = Screen.new(4, views(0, "a a a a b b b") + views(15, "a a a a b b b b c c"))
+  before = screen.lines()
+  screen.press("r")
+  expect screen.lines()[3..6] == ["3 c 2 0 ▲ +2", "1 b 4 3 ▲ +1", ""]
+
+  screen.press("r")
+  expect screen.lines() == before
+}
+
+test "the list of rising questions may be empty" {
+  var screen = Screen.new(4, views(0, "a") + views(15, "a"))
+  screen.press("rp")
+  expect screen.lines().has("No question is surely rising.")
+}
