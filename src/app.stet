@@ -8,6 +8,8 @@ pub type Order = busiest | rising
 pub type App {
   pub readonly feed: Feed,
   pub readonly snapshot: Snapshot = Snapshot {},
+  // The highest recent count that any row could have, which sets the scale of the bars.
+  pub readonly highest_count: Int = 0,
   // Why the file couldn't be read at the last try.
   pub readonly problem: Text? = none,
   pub readonly order: Order = :busiest,
@@ -22,6 +24,11 @@ pub fn App.new(take feed: Feed) -> App { App { feed } }
 pub fn App.row_count(self) -> Size { @listing.size }
 
 pub fn App.row(self, at: Size) -> read Row? { @snapshot.chart.rows[try @listing.get(at)] }
+
+// The rows on show in `from..to`, or as many of those as there are.
+pub fn App.rows(self, from: Size, to: Size) -> List<Row> {
+  @listing.first_items(to)[from..].map(at => @snapshot.chart.rows[at])
+}
 
 pub fn App.refresh(edit self, now: Moment) {
   snapshot = @feed.poll(now) catch e {
@@ -54,6 +61,7 @@ pub fn App.switch_order(edit self) {
 fn App.show(edit self, take snapshot: Snapshot) {
   followed: Text? = if @selected > 0 { @row(@selected)?.question } else { none }
   @snapshot = snapshot
+  @highest_count = @snapshot.chart.rows.map(row => row.recent.high).max() else 0
   @listing = arrange(@snapshot.chart.rows, @order)
   @selected = @listing.find_where(at => @snapshot.chart.rows[at].question == followed)
     else min(@selected, max(@listing.size - 1, 0))

@@ -1,10 +1,9 @@
 // What the screen shows, and what each key does.
-import printf
 import time
 import extra/term_ui as ui
 import extra/tui { Run, Style }
 import ./app { App }
-import ./chart { Row }
+import ./question_table
 import ./words
 
 const poll_interval = 250ms
@@ -16,15 +15,6 @@ const quiet_after = 10s
 const dim = Style { dim: true }
 const warning = Style { color: :yellow }
 
-table Column | title: Str | align: ui.Align {
-  pin        | ""         | :left
-  rank       | "Rank"     | :right
-  question   | "Question" | :left
-  recent     | "Recent"   | :right
-  earlier    | "Earlier"  | :right
-  trend      | "Trend"    | :left
-}
-
 // This runs again after every key or timer, so the state only changes inside a handler.
 pub fn show(edit app: App, now: Moment) {
   has_backlog = app.feed.percent_read() is not none and app.problem is none
@@ -32,7 +22,7 @@ pub fn show(edit app: App, now: Moment) {
 
   heading(app, now)
   if app.row_count() > 0 {
-    question_table(edit app)
+    question_table.show(edit app)
   } else if app.snapshot.times is not none {
     ui.text("\nNo question is surely rising.", align: :center)
     ui.spacer()
@@ -108,55 +98,6 @@ fn status(app: App, now: Moment) -> Run {
   }
 
   Run { text: "○ last view {words.age(silence)} ago", style: warning }
-}
-
-fn question_table(edit app: App) {
-  columns = Column.all.map(column => ui.TableColumn {
-    title: column.title,
-    width: column_width(app, column),
-    align: column.align,
-  })
-
-  app.selected = ui.table_list(
-    "questions",
-    columns,
-    app.row_count(),
-    app.selected,
-    (at, position) => {
-      row = app.row(at) else panic("the table asked for a row past its end")
-      column = Column.all[position]
-      ui.label(cell_text(row, column), style: cell_style(row, column), align: column.align)
-    },
-  )
-}
-
-// Numbers get all the room that they need, and the question gets the rest.
-fn column_width(app: App, column: Column) -> ui.Length {
-  if column is :question { return :fill }
-  var width = max(column.title.size, 1)
-  for row in app.snapshot.chart.rows { width = max(width, cell_text(row, column).char_count()) }
-  :fixed(width)
-}
-
-fn cell_text(row: Row, column: Column) -> Text {
-  match column {
-    :pin => if row.is_pinned { "◆" } else { "" }
-    :rank => words.rank(row.rank)
-    :question => printf.replace_control_chars(row.question)
-    :recent => words.range(row.recent)
-    :earlier => if row.trend is :too_early { "?" } else { words.range(row.earlier) }
-    :trend => words.trend(row.trend)
-  }
-}
-
-fn cell_style(row: Row, column: Column) -> Style {
-  match column {
-    :pin => Style { color: :cyan }
-    :rank => if row.rank.worst == row.rank.best { Style { bold: true } } else { warning }
-    :question | :recent => Style {}
-    :earlier => dim
-    :trend => if row.trend is :rising(_) { Style { color: :green } } else { dim }
-  }
 }
 
 // What the table leaves out.

@@ -29,10 +29,13 @@ fn Screen.render(edit self) -> tui.Frame {
   @session.render((edit provider) => with ui.View = edit provider { show(edit @app, @now) })
 }
 
-// Lets one poll happen, and returns the lines on the screen, with runs of spaces closed up.
+// Lets one poll happen, and returns the lines on the screen, without bars or runs of spaces.
 fn Screen.lines(edit self) -> List<Text> {
   @session.advance(poll_interval)
-  @render().text().lines().map(line => line.words().list().join(" "))
+  @render()
+    .text()
+    .lines()
+    .map(line => line.replace("━", "").replace("┄", "").words().list().join(" "))
 }
 
 fn Screen.press(edit self, keys: Str) {
@@ -146,4 +149,14 @@ test "the list of rising questions may be empty" {
   var screen = Screen.new(4, views(0, "a") + views(15, "a"))
   screen.press("rp")
   expect screen.lines().has("No question is surely rising.")
+}
+
+test "bars share one scale, and give way to the question on a narrow screen" {
+  var screen = Screen.new(2, views(15, "a a a a a a a a b b c c"), size: (100, 24))
+  _ = screen.lines()
+  bars = screen.render().text().lines()[3..5].map(line => (line.count("━"), line.count("┄")))
+  expect bars == [(17, 0), (4, 5)]
+
+  screen.session.resize((60, 24))
+  expect not screen.render().text().contains("━")
 }

@@ -1,0 +1,113 @@
+// The table of questions, with a bar for each recent count.
+import printf
+import extra/term_ui as ui
+import extra/tui { Frame, Style }
+import ./app { App }
+import ./chart { Row }
+import ./summary { Range }
+import ./words
+
+// On a narrower screen, the question needs the bar's room.
+const min_columns_for_bars = 76
+
+table Column | title: Str | align: ui.Align {
+  pin        | ""         | :left
+  rank       | "Rank"     | :right
+  question   | "Question" | :left
+  bar        | ""         | :left
+  recent     | "Recent"   | :right
+  earlier    | "Earlier"  | :right
+  trend      | "Trend"    | :left
+}
+
+pub fn show(edit app: App) {
+  ui.with_size((width, height) => {
+    shown = Column.all.filter(column => column is not :bar or width >= min_columns_for_bars)
+
+    // The selection is always in view, so no row that's further from it than this can be.
+    nearby = app.rows(max(app.selected - height, 0), app.selected + height)
+    columns = shown.map(column => ui.TableColumn {
+      title: column.title,
+      width: column_width(column, nearby),
+      align: column.align,
+    })
+
+    app.selected = ui.table_list(
+      "questions",
+      columns,
+      app.row_count(),
+      app.selected,
+      (at, position) => {
+        row = app.row(at) else panic("the table asked for a row past its end")
+        cell(row, shown[position], app.highest_count)
+      },
+    )
+  })
+}
+
+// Numbers get all the room that they need, and the question and the bar share the rest.
+fn column_width(column: Column, rows: [Row]) -> ui.Length {
+  if column is :question { return :weighted(3) }
+  if column is :bar { return :weighted(1) }
+  var width = max(column.title.size, 1)
+  for row in rows { width = max(width, cell_text(row, column).char_count()) }
+  :fixed(width)
+}
+
+fn cell(row: Row, column: Column, highest_count: Int) {
+  style = cell_style(row, column)
+  if column is :bar {
+    ui.canvas(
+      height: :fixed(1),
+      (edit frame) => frame.put(0, 0, bar(row.recent, highest_count, frame.columns), style),
+    )
+  } else {
+    ui.label(cell_text(row, column), style: style, align: column.align)
+  }
+}
+
+// The bar is solid up to the lowest count, and dotted from there to the highest.
+fn bar(count: Range, highest_count: Int, width: Size) -> Text {
+  if highest_count == 0 { return "" }
+  solid = (count.low * width + highest_count / 2) / highest_count
+  whole = (count.high * width + highest_count / 2) / highest_count
+  "━".repeat(solid) + "┄".repeat(whole - solid)
+}
+
+fn cell_text(row: Row, column: Column) -> Text {
+  match column {
+    :pin => if row.is_pinned { "◆" } else { "" }
+    :rank => words.rank(row.rank)
+    :question => printf.replace_control_chars(row.question)
+    :bar => ""
+    :recent => words.range(row.recent)
+    :earlier => if row.trend is :too_early { "?" } else { words.range(row.earlier) }
+    :trend => words.trend(row.trend)
+  }
+}
+
+fn cell_style(row: Row, column: Column) -> Style {
+  alert = Style { color: :red, bold: true }
+  match column {
+    :pin => Style { color: :cyan }
+    :rank => if row.rank.worst == row.rank.best {
+      Style { bold: true }
+    } else {
+      Style { color: :yellow }
+    }
+    :question => if is_surging(row) { alert } else { Style {} }
+    :bar => if is_surging(row) { alert } else { Style { color: :cyan } }
+    :recent => Style {}
+    :earlier => Style { dim: true }
+    :trend if is_surging(row) => alert
+    :trend => if row.trend is :rising(_) { Style { color: :green } } else { Style { dim: true } }
+  }
+}
+
+// A steady question often rises by a few views, so only one that has surely doubled stands out.
+fn is_surging(row: Row) -> Bool { row.trend is :rising(gain) and gain >= row.earlier.high }
+
+expect bar(Range { low: 50, high: 80 }, 100, 10) == "━━━━━┄┄┄"
+
+expect bar(Range { low: 1, high: 9 }, 100, 10) == "┄"
+  and bar(Range { low: 0, high: 0 }, 0, 10) == ""
