@@ -5,6 +5,7 @@
 import ./board { Settings }
 import ./chart { Chart }
 import ./follower { Follower }
+import ./summary { Range }
 import ./tally { Skipped, Tally }
 
 // This takes about as long as a frame.
@@ -47,7 +48,7 @@ pub fn Feed.poll(edit self, now: Moment, max_bytes: Size = bytes_per_poll) -> Sn
 
   if @recount_from is some(offset) {
     @follower.rewind(offset)
-    (@recount_from, @round, @needs_snapshot) = (none, none, true)
+    (@recount_from, @round) = (none, none)
   }
 
   round = @round else Round { start: @follower.offset, end: @follower.file_size() }
@@ -79,6 +80,7 @@ pub fn Feed.toggle_pin(edit self, question: Str) -> Bool {
   if pins.size > @tally.board.settings.max_pins() { return false }
 
   @recount_from = @tally.rewind(pins)
+  @needs_snapshot = true
   true
 }
 
@@ -87,6 +89,13 @@ pub fn Feed.percent_read(self) -> Int? {
   round = try @round
   if round.end <= @follower.offset { return none }
   100 * (@follower.offset - round.start) / (round.end - round.start)
+}
+
+// A question's views in each slice, oldest first. It's none while the board is ahead of or behind
+// the last snapshot.
+pub fn Feed.history(self, question: Str) -> List<Range>? {
+  if @needs_snapshot { return none }
+  @tally.board.slices.map(slice => slice.range(question))
 }
 
 fn Feed.snapshot(self) -> Snapshot {

@@ -69,7 +69,9 @@ test "a pin makes the past exact, and there's no snapshot until it has" {
   var feed = feed_of("100 a\n100 b\n100 c\n".repeat(2000))
   expect feed.next_snapshot().recent("a") != exactly(2000)
   expect feed.toggle_pin("a") and feed.poll(now, max_bytes: 1) is none
+  expect feed.history("a") is none
   expect feed.next_snapshot().recent("a") == exactly(2000)
+  expect feed.history("a") == [0, 0, 0, 2000].map(count => exactly(count))
 }
 
 test "a pin is refused if it would take a slice's last shared counter" {

@@ -3,6 +3,7 @@ import time
 import extra/term_ui as ui
 import extra/tui { Run, Style }
 import ./app { App }
+import ./details
 import ./question_table
 import ./words
 
@@ -11,6 +12,9 @@ const notice_time = 4s
 
 // A file with no views for this long is no longer called live.
 const quiet_after = 10s
+
+// With less room than this, the table gets it all.
+const min_rows_for_details = 15
 
 const dim = Style { dim: true }
 const warning = Style { color: :yellow }
@@ -22,7 +26,10 @@ pub fn show(edit app: App, now: Moment) {
 
   heading(app, now)
   if app.row_count() > 0 {
-    question_table.show(edit app)
+    ui.with_size((width, height) => {
+      question_table.show(edit app)
+      if height >= min_rows_for_details { details.show(app, width) }
+    })
   } else if app.snapshot.times is not none {
     ui.text("\nNo question is surely rising.", align: :center)
     ui.spacer()

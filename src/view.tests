@@ -160,3 +160,16 @@ test "bars share one scale, and give way to the question on a narrow screen" {
   screen.session.resize((60, 24))
   expect not screen.render().text().contains("━")
 }
+
+test "the panel explains the selected question, if there's room for it" {
+  var screen = Screen.new(3, views(0, "b b x x y y z") + views(15, "a a a a a a b x y z b b"))
+  expect screen.lines().any(line => line.contains("Rising: at least 6 now, at most 2 before."))
+  expect screen.lines().any(line => line.contains("Rank 1, for certain."))
+
+  screen.press(down + down)
+  expect screen.lines().any(line => line.contains("Its two ranges overlap"))
+  expect screen.lines().any(line => line.contains("Too close to call: rank 2 at best"))
+
+  screen.session.resize((80, 12))
+  expect not screen.lines().any(line => line.contains("Too close to call"))
+}

@@ -1,6 +1,6 @@
 // How counts, ranks, trends and times are written.
 import time
-import ./chart { Trend }
+import ./chart { Row, Trend }
 import ./ranks { Rank }
 import ./summary { Range }
 import ./tally { Skipped }
@@ -22,6 +22,23 @@ pub fn trend(change: Trend) -> Text {
     :not_rising => "not rising"
     :too_close => "unclear"
     :too_early => "too early"
+  }
+}
+
+pub fn rank_sentence(place: Rank) -> Text {
+  worst = place.worst
+    else return "Too close to call: rank {place.best} at best, and a question with no counter may be ahead."
+  if worst == place.best { return "Rank {worst}, for certain." }
+  "Too close to call: rank {place.best} at best, {worst} at worst."
+}
+
+pub fn trend_sentence(row: Row) -> Text {
+  (recent, earlier) = (row.recent, row.earlier)
+  match row.trend {
+    :rising(_) => "Rising: at least {recent.low.with_commas()} now, at most {earlier.high.with_commas()} before."
+    :not_rising => "Not rising: at most {recent.high.with_commas()} now, at least {earlier.low.with_commas()} before."
+    :too_close => "Its two ranges overlap. Pin it to settle the trend."
+    :too_early => "No trend yet: the file doesn't go back to the start of the earlier window."
   }
 }
 

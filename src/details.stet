@@ -1,0 +1,59 @@
+// A panel about the selected question: its views in each slice, and its rank and trend in words.
+import printf
+import extra/term_ui as ui
+import extra/tui { Frame, Style }
+import ./app { App }
+import ./summary { Range }
+import ./words
+
+const history_height = 4
+const eighths = [" ", "▁", "▂", "▃", "▄", "▅", "▆", "▇", "█"]
+
+pub fn show(app: App, width: Size) {
+  row = app.row(app.selected) else return
+
+  // The history gets up to a third of the width, in as many whole columns for each slice as fit.
+  slice_count = app.feed.tally.board.settings.slice_count()
+  room = width / 3
+  history_width = if room < slice_count { room } else { room - room % slice_count }
+  ui.panel(printf.replace_control_chars(row.question), padding: (1, 0), () => ui.row(gap: 2, () => {
+    ui.canvas(width: :fixed(history_width), height: :fixed(history_height), (edit frame) => {
+      if app.feed.history(row.question) is some(slices) { draw_history(edit frame, slices) }
+    })
+
+    ui.column(width: :fill, () => {
+      ui.text(words.trend_sentence(row))
+      ui.text(words.rank_sentence(row.rank))
+    })
+  }))
+}
+
+// The earlier window's slices are dim. If there isn't a column for each slice, the oldest are left
+// out.
+fn draw_history(edit frame: Frame, slices: [Range]) {
+  shown = slices.last_items(frame.columns)
+  top = shown.map(count => count.high).max() else return
+  width = frame.columns / shown.size
+  for at, count in shown {
+    is_recent = shown.size - at <= slices.size / 2
+    style = if is_recent { Style { color: :cyan } } else { Style { dim: true } }
+    for level, block in column_of(count, max(top, 1), frame.rows) {
+      frame.put(at * width, frame.rows - 1 - level, block.repeat(width), style)
+    }
+  }
+}
+
+// The cells of one column, from the bottom. It's solid up to the lowest count, and shaded from
+// there to the highest.
+fn column_of(count: Range, top: Int, height: Size) -> List<Str> {
+  solid = (count.low * height * 8).ceil_div(top)
+  whole = (count.high * height * 8).ceil_div(top)
+  List.filled_by(height, level => {
+    solid_here = (solid - level * 8).clamp(0, 8)
+    whole_here = (whole - level * 8).clamp(0, 8)
+    if whole_here - solid_here >= 4 { "░" } else { eighths[solid_here] }
+  })
+}
+
+expect column_of(Range { low: 12, high: 12 }, 32, 4) == ["█", "▄", " ", " "]
+expect column_of(Range { low: 8, high: 24 }, 32, 4) == ["█", "░", "░", " "]
