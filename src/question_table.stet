@@ -7,22 +7,21 @@ import ./chart { Row }
 import ./summary { Range }
 import ./words
 
-// On a narrower screen, the question needs the bar's room.
-const min_columns_for_bars = 76
-
-table Column | title: Str | align: ui.Align {
-  pin        | ""         | :left
-  rank       | "Rank"     | :right
-  question   | "Question" | :left
-  bar        | ""         | :left
-  recent     | "Recent"   | :right
-  earlier    | "Earlier"  | :right
-  trend      | "Trend"    | :left
+// A column is left out of a screen that's narrower than its `min_screen_width`, so that there's
+// still room for the question.
+table Column | title: Str | align: ui.Align | min_screen_width: Size {
+  pin        | ""         | :left           | 0
+  rank       | "Rank"     | :right          | 0
+  question   | "Question" | :left           | 0
+  bar        | ""         | :left           | 76
+  recent     | "Recent"   | :right          | 0
+  earlier    | "Earlier"  | :right          | 60
+  trend      | "Trend"    | :left           | 0
 }
 
 pub fn show(edit app: App) {
   ui.with_size((width, height) => {
-    shown = Column.all.filter(column => column is not :bar or width >= min_columns_for_bars)
+    shown = Column.all.filter(column => width >= column.min_screen_width)
 
     // The selection is always in view, so no row that's further from it than this can be.
     nearby = app.rows(max(app.selected - height, 0), app.selected + height)

@@ -173,3 +173,8 @@ test "the panel explains the selected question, if there's room for it" {
   screen.session.resize((80, 12))
   expect not screen.lines().any(line => line.contains("Too close to call"))
 }
+
+test "a narrow screen leaves out the earlier count" {
+  var screen = Screen.new(2, views(0, "x") + views(15, "segfault"), size: (40, 12))
+  expect screen.lines().has("1 segfault 1 ▲ +1")
+}
