@@ -178,3 +178,79 @@ test "a narrow screen leaves out the earlier count" {
   var screen = Screen.new(2, views(0, "x") + views(15, "segfault"), size: (40, 12))
   expect screen.lines().has("1 segfault 1 ▲ +1")
 }
+
+type Question = Int where 0 <= it < 6
+type Second = Int where 0 <= it < 40
+type Burst = Int where 1 <= it <= 400
+type Key = down | up | pin | order
+type Step = view(Second, Question, Burst) | press(Key)
+
+table key_bytes(key: Key) -> Str {
+  :down  => down
+  :up    => "\x1b[A"
+  :pin   => "p"
+  :order => "r"
+}
+
+// Reads "5", "3–1,200" or "4+" back from the screen.
+fn ends_of(cell: Str) -> (Int, Int) {
+  digits = cell.replace(",", "").replace("+", "–{Int.max_value()}")
+  (low, high) = digits.cut_text("–")
+  (
+    low.to_int() else panic("{cell} isn't a range"),
+    (high else low).to_int() else panic("{cell} isn't a range"),
+  )
+}
+
+fn shows(cell: Str, truth: Int) -> Bool { ends_of(cell).0 <= truth <= ends_of(cell).1 }
+
+// Checks the text on the screen against a count of every view. It uses nothing of the board's.
+fn expect_truthful(lines: [Text], seen: [(Second, Question, Burst)]) {
+  recent_slice = seen.map(view => view.0 / 10).max() else return
+  counts = [recent_slice, recent_slice - 1].map(slice => List.filled_by(6, question => {
+    seen.filter(view => view.0 / 10 == slice and view.1 == question).sum(view => view.2)
+  }))
+
+  for question in 0..6 {
+    (recent, earlier) = (counts[0][question], counts[1][question])
+    line = lines.first_where(text => text.contains(" q{question} ") and not text.starts_with("╭"))
+      else continue
+    [rank, _, shown_recent, shown_earlier, trend, ..] =
+      line.trim_prefix("◆").words().list() else panic("{line}")
+    expect shows(rank, 1 + counts[0].count(other => other > recent))
+    expect shows(shown_recent, recent)
+    if line.ends_with("too early") { continue }
+
+    expect shows(shown_earlier, earlier)
+    expect (trend == "▲") == (ends_of(shown_recent).0 > ends_of(shown_earlier).1)
+    if line.starts_with("◆") {
+      expect ends_of(shown_recent) == (recent, recent)
+        and ends_of(shown_earlier) == (earlier, earlier)
+    }
+  }
+}
+
+test "whatever is viewed and pressed, the screen tells the truth" (steps: List<Step>) {
+  var screen = Screen.new(3, ""), seen = List<(Second, Question, Burst)>()
+  for step in steps {
+    match step {
+      :view(second, question, burst) => {
+        append("{second} q{question}\n".repeat(burst))
+        seen.push((second, question, burst))
+      }
+      :press(key) => screen.press(key_bytes(key))
+    }
+
+    lines = screen.lines()
+    expect_truthful(lines, seen)
+    expect screen.app.snapshot.counters_in_use <= 6
+  }
+}
+
+test "a screen of any size can be drawn" {
+  size = (each(0, 1, 7, 30, 59, 76, 300), each(0, 1, 4, 19, 60))
+  var screen = Screen.new(3, views(0, "x") + views(15, "a a b c 世界"), size: size)
+  _ = screen.lines()
+  screen.press(down + "prq")
+  expect screen.session.has_quit()
+}
