@@ -48,7 +48,7 @@ pub fn Feed.poll(edit self, now: Moment, max_bytes: Size = bytes_per_poll) -> Sn
 
   if @recount_from is some(offset) {
     @follower.rewind(offset)
-    (@recount_from, @round) = (none, none)
+    @recount_from = none
   }
 
   round = @round else Round { start: @follower.offset, end: @follower.file_size() }
@@ -80,13 +80,14 @@ pub fn Feed.toggle_pin(edit self, question: Str) -> Bool {
   if pins.size > @tally.board.settings.max_pins() { return false }
 
   @recount_from = @tally.rewind(pins)
+  @round = none
   @needs_snapshot = true
   true
 }
 
-// How much of this round has been read, or none between rounds.
+// How much of this round has been read, or none if the last snapshot is up to date.
 pub fn Feed.percent_read(self) -> Int? {
-  round = try @round
+  round = @round else return if @needs_snapshot { 0 } else { none }
   if round.end <= @follower.offset { return none }
   100 * (@follower.offset - round.start) / (round.end - round.start)
 }

@@ -254,3 +254,9 @@ test "a screen of any size can be drawn" {
   screen.press(down + "prq")
   expect screen.session.has_quit()
 }
+
+test "a file isn't called empty before it has been read" {
+  var screen = Screen.new(2, views(15, "a"))
+  first_frame = screen.render().text()
+  expect first_frame.contains("reading 0%") and not first_frame.contains("No views yet")
+}
