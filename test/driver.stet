@@ -1,0 +1,51 @@
+// Runs the built program, PROGRAM, on a terminal of its own.
+import exec
+import settings
+import tasks
+import extra/tui
+
+pub type Driver { child: exec.Child, screen: tui.Pane }
+
+// The program follows views.log, with its default settings.
+pub fn Driver.start() -> Driver {
+  program = settings.program("PROGRAM") else panic("PROGRAM isn't set")
+  options = exec.Start {
+    input: :terminal,
+    output: :terminal,
+    rows: 40,
+    columns: 100,
+    input_permit: exec.any_input(),
+  }
+
+  :started(child) = exec.start("{program} views.log", options) else panic("it didn't start")
+  Driver { child, screen: tui.Pane.new(100, 40, 0) }
+}
+
+pub fn Driver.press(self, keys: Str) {
+  terminal = Exec.stream(@child, :input) else panic("it has no terminal")
+  terminal.add(keys.bytes)
+}
+
+// Returns none once the program has ended.
+fn Driver.next_output(self) -> List<u8>? {
+  terminal = Exec.stream(@child, :input) else panic("it has no terminal")
+  tasks.limit_waits(30s, () => terminal.next())
+}
+
+// Returns the text on the screen, once a whole frame shows `text`.
+pub fn Driver.wait_for(edit self, text: Str) -> Text {
+  loop {
+    shown = @screen.frame(0).text()
+    if shown.contains(text) and not @screen.is_updating() { return shown }
+    output = @next_output() catch _ { none }
+    _ = @screen.push(output else panic("it didn't show {text}, but {shown}"))
+  }
+}
+
+pub fn Driver.quit(self) {
+  @press("q")
+
+  // Read to the end, since it can't end while the terminal's buffer is full.
+  while @next_output() is not none {}
+  if not exec.wait_for_end(@child) is :exited(0) { panic("it didn't end cleanly") }
+}
