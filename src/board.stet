@@ -8,10 +8,10 @@ pub type SliceLength = Duration
   where it >= 1s and it.micros() % 1_000_000 == 0,
     "must be a whole number of seconds, and at least 1s"
 
-pub type WindowSize = Size where it >= 1, "must be at least 1"
+pub type WindowSize = Int where it >= 1
 
 pub data Settings { max_counters: Size, slice_length: SliceLength, slices_per_window: WindowSize }
-  where 2 * slices_per_window <= max_counters
+  where slices_per_window <= max_counters / 2
 
 pub fn Settings.slice_count(self) -> Size { 2 * @slices_per_window }
 
