@@ -18,3 +18,26 @@
 4. I'm never shown a rank as certain when it's too close to call.
 5. A question that I pinned is counted exactly.
 6. A busy question can't be missing from the board without my being told how busy it could be.
+
+## Other rules
+- Time comes from the file and not the clock, so an old log shows its last two windows. After ten
+  seconds with no newer view, the heading says how old the last one is. Times are shown in UTC.
+- Slices are aligned to the start of 1970. The recent window includes the slice that's still
+  filling, so it's a little shorter than the earlier one. That's why no question is called falling.
+- A view that's out of order counts in its own slice. If that's before both windows, it's skipped.
+- A view that's dated more than a minute ahead of this computer's clock is skipped, since it would
+  push every real view off the board.
+- A line is also skipped if it has no valid time or no question, isn't UTF-8, or is over 64 KiB,
+  which keeps memory fixed. The screen counts skipped lines by reason, and no count includes them.
+- Blank lines are ignored. A last line doesn't count until its line break arrives.
+- Two questions are the same only if their text is, apart from the white space around it.
+- The limit is shared equally among the slices of both windows, so it has to be at least twice
+  `--window`. A pin takes one counter from each slice, and is refused if it would take the last.
+- Pins come first in the list. They outlast a replaced file, but not the program.
+- Rows are ordered by their lowest recent count. Questions that tie share a rank.
+- The selection stays with its question as rows move, except on the top row.
+- While a backlog is read, or the views are counted again for a pin, the last chart stays on show.
+- The file counts as replaced if another takes its name, or if the last 256 bytes that were read are
+  gone or changed. An edit further back isn't noticed.
+- If the file can't be opened at the start, the exit code is 1. If a later read fails, the screen
+  says so, and it's tried again.
