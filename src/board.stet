@@ -140,13 +140,6 @@ pub fn Board.range(self, question: Str, window: Window) -> Range {
   for at in start..end {
     invariant low <= count_in(@views, question, @first_slice + start, @first_slice + at) <= high
 
-    proof counts_add_up(
-      @views,
-      question,
-      @first_slice + start,
-      @first_slice + at,
-      @first_slice + at + 1,
-    )
     in_slice = @slices[at].range(question)
     low += in_slice.low
     high += in_slice.high
