@@ -24,8 +24,8 @@ Build the board, and a command that makes up traffic for it:
 
 Each line of the file is a time, in RFC 3339 or Unix seconds, and then an id, a path or a title:
 
-    2027-01-07T12:00:00Z How do I exit Vim?
-    1799323201.250 /questions/11828270
+    2027-01-05T12:00:00Z How do I exit Vim?
+    1799150401.250 /questions/11828270
 
 | Option | Default | Meaning |
 |-|-|-|

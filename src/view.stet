@@ -37,7 +37,7 @@ pub fn show(edit app: App, now: Moment) {
     ui.spacer()
   } else {
     ui.text("\nNo views yet. Each line of the file should be like this:\n", align: :center)
-    ui.label("2027-01-07T12:00:00Z How do I undo a commit?", style: dim, align: :center)
+    ui.label("2027-01-05T12:00:00Z How do I undo a commit?", style: dim, align: :center)
     ui.spacer()
   }
 
