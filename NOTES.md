@@ -26,7 +26,8 @@
   filling, so it's a little shorter than the earlier one. That's why no question is called falling.
 - A view that's out of order counts in its own slice. If that's before both windows, it's skipped.
 - A view that's dated more than a minute ahead of this computer's clock is skipped, since it would
-  push every real view off the board.
+  push every real view off the board. That's settled when its line is first read, so a pin neither
+  brings it back once its time has come, nor drops a counted view after the clock is put back.
 - A line is also skipped if it has no valid time or no question, isn't UTF-8, or is over 64 KiB,
   which keeps memory fixed. The screen counts skipped lines by reason, and no count includes them.
 - Blank lines are ignored. A last line doesn't count until its line break arrives.

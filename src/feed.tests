@@ -13,7 +13,9 @@ fn feed_of(contents: Str) -> Feed {
   Feed.open(path, settings)
 }
 
-fn Feed.next_snapshot(edit self) -> Snapshot { @poll(now) else panic("there's nothing new") }
+fn Feed.next_snapshot(edit self, clock: Moment = now) -> Snapshot {
+  @poll(clock) else panic("there's nothing new")
+}
 
 fn Snapshot.recent(self, question: Str) -> Range? {
   @chart.rows.first_where(row => row.question == question)?.recent
@@ -74,6 +76,25 @@ test "a pin makes the past exact, and there's no snapshot until it has" {
   expect feed.history("a") == [0, 0, 0, 2000].map(count => exactly(count))
 }
 
+test "a view that was skipped as in the future isn't counted by a pin, once its time has come" {
+  io.save(path, "1000 a\n1062 a\n")
+  var feed = Feed.open(path, Settings { ..settings, slice_length: 1m })
+  before = feed.next_snapshot()
+  expect before.recent("a") == exactly(1) and before.skipped == Skipped { in_the_future: 1 }
+
+  expect feed.toggle_pin("a")
+  after = feed.next_snapshot(now + 3s)
+  expect after.recent("a") == exactly(1)
+  expect after.skipped == before.skipped and after.times == before.times
+}
+
+test "a view that was counted isn't lost by a pin, after the clock is put back" {
+  var feed = feed_of("1000 a\n1000 a\n")
+  _ = feed.next_snapshot()
+  expect feed.toggle_pin("a")
+  expect feed.next_snapshot(now - 1h).recent("a") == exactly(2)
+}
+
 test "a pin is refused if it would take a slice's last shared counter" {
   var feed = feed_of("100 a\n")
   expect feed.toggle_pin("a") and not feed.toggle_pin("b")
@@ -114,4 +135,31 @@ test "pinning at any time gives what pinning from the start would have" (steps: 
   for _ in 0..2 { _ = feed.poll(now) }
   var fresh = Feed.open(path, roomy, feed.tally.board.pins)
   expect feed.snapshot() == fresh.next_snapshot()
+}
+
+type Tick = Int where -70 <= it <= 70
+type Lead = Int where -30 <= it <= 130
+type TimedStep = view(Lead, Question) | tick(Tick) | pin(Question) | pin_twice(Question)
+
+// The feeds first read each line at the same moment, but only one of them ever reads it again.
+test "however the clock moves, a recount changes nothing" (steps: List<TimedStep>) {
+  roomy = Settings { ..settings, max_counters: 40 }  // Every question has a counter.
+  io.save(path, "")
+  var feed = Feed.open(path, roomy), undisturbed = Feed.open(path, roomy), clock = now
+  for step in steps {
+    match step {
+      :view(lead, question) => io.open_to_write(path).add("{clock.seconds() + lead} {question}\n")
+      :tick(seconds) => clock += 1s * seconds
+      :pin(question) => expect feed.toggle_pin("{question}")
+      :pin_twice(question) => for _ in 0..2 { expect feed.toggle_pin("{question}") }
+    }
+
+    _ = feed.poll(clock)
+    _ = undisturbed.poll(clock)
+    (recounted, expected) = (feed.snapshot(), undisturbed.snapshot())
+    expect recounted.times == expected.times and recounted.skipped == expected.skipped
+    for question in 0..5 {
+      expect feed.history("{question}") == undisturbed.history("{question}")
+    }
+  }
 }

@@ -1,12 +1,9 @@
 // Puts a file's lines on a board, keeps count of those that can't go there, and knows how much of
 // the file has to be read again to fill the board anew.
 import ./board { Board, Settings }
+import ./clock_check { ClockCheck }
 import ./follower { Line }
 import ./page_view
-
-// The board moves on to the time of the latest view, so one that's dated years ahead would empty it
-// and make all the others too old. This allows for clocks that differ a little.
-const max_clock_lead = 1m
 
 pub data Skipped { unreadable: Size = 0, too_old: Size = 0, in_the_future: Size = 0 }
 
@@ -20,6 +17,7 @@ pub type Tally {
   // The marks of the board's slices, and the last one from before them. A recount begins there, so
   // that it too finds that the file covers the earlier window.
   marks: Deque<Mark> = Deque(),
+  clock_check: ClockCheck = ClockCheck.new(),
 }
 
 pub fn Tally.new(settings: Settings, pins: Set<Text> = Set()) -> Tally {
@@ -32,7 +30,7 @@ pub fn Tally.add_line(edit self, line: Line?, now: Moment) {
   if bytes.trim().is_empty() { return }
   view = page_view.parse(bytes) else return @skip_unreadable()
 
-  if view.time > now + max_clock_lead {
+  if @clock_check.is_ahead(offset, view.time, now) {
     @skipped.in_the_future += 1
   } else if @board.add(view.time, view.question) {
     @mark_if_moved(offset)
@@ -47,12 +45,13 @@ fn Tally.mark_if_moved(edit self, offset: Size) {
   if @marks.last() is some(last) and last.slice >= @board.last_slice() { return }
   @marks.push_back(Mark { slice: @board.last_slice(), offset, skipped: @skipped })
   while @marks.size >= 2 and @marks[1].slice < @board.first_slice { _ = @marks.pop_front() }
+  @clock_check.forget_before(@marks[0].offset)
 }
 
 // Empties the board and changes its pins. Returns the offset from which to add the lines again.
 pub fn Tally.rewind(edit self, pins: Set<Text>) -> Size {
   first = copy @marks.first()
-  self = Tally.new(@board.settings, pins)
+  self = Tally { board: Board.new(@board.settings, pins), clock_check: @clock_check }
   mark = first else return 0
   @skipped = mark.skipped
   @marks.push_back(mark)

@@ -1,0 +1,45 @@
+// Tells which views are dated too far ahead of the clock.
+//
+// A recount reads lines again, and has to put the same views back. So a line keeps the answer that
+// it got the first time, whatever the clock says by then.
+
+// The board moves on to the time of the latest view, so one that's dated years ahead would empty it
+// and make all the others too old. This allows for clocks that differ a little.
+const max_clock_lead = 1m
+
+// It gives the answers for the lines from `offset` up to the next cutoff.
+data Cutoff { offset: Size, latest_allowed: Moment }
+
+pub type ClockCheck {
+  // One is added only when the last would give the wrong answer, which on a live file is about once
+  // a minute. So memory doesn't grow with the number of lines, or of those that are skipped.
+  cutoffs: List<Cutoff> = [],
+  // The lines that begin before this offset have had their answers.
+  checked_to: Size = 0,
+}
+
+pub fn ClockCheck.new() -> ClockCheck { ClockCheck {} }
+
+// `offset` is where the view's line begins in the file.
+pub fn ClockCheck.is_ahead(edit self, offset: Size, time: Moment, now: Moment) -> Bool {
+  if offset < @checked_to { return time > @cutoffs[@cutoff_for(offset)].latest_allowed }
+
+  latest_allowed = now + max_clock_lead
+  is_ahead = time > latest_allowed
+  if not (@cutoffs.last() is some(last) and (time > last.latest_allowed) == is_ahead) {
+    @cutoffs.push(Cutoff { offset, latest_allowed })
+  }
+
+  @checked_to = offset + 1
+  is_ahead
+}
+
+// Drops what's only needed for the lines before `offset`, which mustn't be asked about again.
+pub fn ClockCheck.forget_before(edit self, offset: Size) {
+  @cutoffs.remove_range(0, @cutoff_for(offset))
+}
+
+// The position of the last cutoff that begins by `offset`, or else of the first.
+fn ClockCheck.cutoff_for(self, offset: Size) -> Size {
+  max(@cutoffs.partition_point(cutoff => cutoff.offset <= offset) - 1, 0)
+}
