@@ -95,6 +95,16 @@ test "a view that was counted isn't lost by a pin, after the clock is put back" 
   expect feed.next_snapshot(now - 1h).recent("a") == exactly(2)
 }
 
+test "a file that's cut short in the middle of a recount starts the board again" {
+  var feed = feed_of("100 a\n".repeat(5000))
+  _ = feed.next_snapshot()
+  expect feed.toggle_pin("a") and feed.poll(now, max_bytes: 1) is none
+
+  io.open_to_write(path).resize(4000 * "100 a\n".size)
+  expect feed.poll(now) == Snapshot {} and feed.restarted == now
+  expect feed.next_snapshot().recent("a") == exactly(4000)
+}
+
 test "a pin is refused if it would take a slice's last shared counter" {
   var feed = feed_of("100 a\n")
   expect feed.toggle_pin("a") and not feed.toggle_pin("b")

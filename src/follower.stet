@@ -19,6 +19,9 @@ pub type Follower {
   pub readonly offset: Size = 0,
   // The bytes just before `offset`. A file that was rewritten in place is unlikely to have them.
   last_bytes: List<u8> = [],
+  // The same, for the furthest that it had read before a rewind.
+  furthest_offset: Size = 0,
+  furthest_bytes: List<u8> = [],
 }
 
 pub fn Follower.open(path: Path) -> Follower {
@@ -35,13 +38,22 @@ pub fn Follower.open(path: Path) -> Follower {
 // middle of a rotation, the open file is still the one to follow.
 pub fn Follower.is_replaced(self, path: Path) -> Bool {
   if io.stat(path) is some(current) and not current.is_same_file(@file.stat()) { return true }
-  @file.read_exact(@offset - @last_bytes.size, @last_bytes.size) != @last_bytes
+  if @offset < @furthest_offset and not @has_before(@furthest_offset, @furthest_bytes) {
+    return true
+  }
+
+  not @has_before(@offset, @last_bytes)
+}
+
+fn Follower.has_before(self, offset: Size, bytes: [u8]) -> Bool {
+  @file.read_exact(offset - bytes.size, bytes.size) is some(found) and found == bytes
 }
 
 pub fn Follower.file_size(self) -> Size { @file.size() }
 
 // Goes back to the start of a line that was read before.
 pub fn Follower.rewind(edit self, offset: Size) {
+  if @offset > @furthest_offset { (@furthest_offset, @furthest_bytes) = (@offset, @last_bytes) }
   size = min(offset, checked_bytes)
   @last_bytes = @file.read_exact(offset - size, size) else fail @file.error(:changed)
   @lines = LineReader.new(max_line_bytes)

@@ -62,6 +62,26 @@ test "it can go back to any line" {
   expect follower.new_lines() == ["two", "six"] and not follower.is_replaced(path)
 }
 
+test "going back doesn't hide a change to the last bytes that had been read" {
+  var follower = following("one\ntwo\nsix\n")
+  _ = follower.new_lines()
+  for offset in [4, 0] { follower.rewind(offset) }
+  expect not follower.is_replaced(path)
+
+  file = io.open_to_write(path)
+  file.resize(8)
+  file.add(each("", "ten\n", "seven\n"))
+  expect follower.is_replaced(path)
+}
+
+test "it can't go back to a line that's gone" {
+  var follower = following("one\ntwo\n")
+  _ = follower.new_lines()
+  io.open_to_write(path).resize(2)
+  expect follower.rewind(4) fails io.Error { reason: :changed, .. }
+  expect follower.is_replaced(path)
+}
+
 test "a folder can't be followed" {
   io.make_folders(path)
   expect Follower.open(path) fails io.Error { reason: :is_folder, .. }
