@@ -1,8 +1,11 @@
 // A Session runs the view with no terminal.
 import io
+import random
 import system { FakeDisk }
 import ./board { Settings }
 import ./feed { Feed }
+import ./plain_count { PlainCount }
+import ./screen_text
 
 with Fs, Disk, FileInfo, FileControl = FakeDisk.new()
 
@@ -13,13 +16,17 @@ type Screen { app: App, session: ui.Session, now: Moment = Moment.from_seconds(2
 
 // Each window is one slice of ten seconds.
 fn Screen.new(counters_per_slice: Size, contents: Str, size: (Int, Int) = (80, 24)) -> Screen {
-  io.save(path, contents)
   settings = Settings {
     max_counters: 2 * counters_per_slice,
     slice_length: 10s,
     slices_per_window: 1,
   }
 
+  Screen.with_settings(settings, contents, size)
+}
+
+fn Screen.with_settings(settings: Settings, contents: Str, size: (Int, Int)) -> Screen {
+  io.save(path, contents)
   var screen = Screen { app: App.new(Feed.open(path, settings)), session: ui.Session.new(size) }
   _ = screen.render()
   screen
@@ -180,71 +187,123 @@ test "a narrow screen leaves out the earlier count" {
 }
 
 type Question = Int where 0 <= it < 6
-type Second = Int where 0 <= it < 40
 type Burst = Int where 1 <= it <= 400
+type Seconds = Int where 0 <= it < 40
 type Key = down | up | pin | order
-type Step = view(Second, Question, Burst) | press(Key)
 
-table key_bytes(key: Key) -> Str {
-  :down  => down
-  :up    => "\x1b[A"
-  :pin   => "p"
-  :order => "r"
+// A view is dated so many seconds before the clock, and one that's ahead is just too far after it.
+type Step = view(Seconds, Question, Burst) | view_ahead(Question) | wait(Seconds) | press(Key)
+
+type SlicesPerWindow = Size where 1 <= it <= 3
+type Limit = Size where 6 <= it <= 24
+
+// The real screen, and a count of every view to compare it with.
+type Trial { screen: Screen, model: PlainCount, shows_all: Bool = true }
+
+fn Trial.new(limit: Limit, slices_per_window: SlicesPerWindow) -> Trial {
+  slice_length = 1s * plain_count.slice_seconds
+  settings = Settings { max_counters: limit, slice_length, slices_per_window }
+  var screen = Screen.with_settings(settings, "", (140, 24))  // No sentence has to wrap.
+  screen.now = Moment.from_seconds(1000)
+  Trial { screen, model: PlainCount.new(limit, slices_per_window) }
 }
 
-// Reads "5", "3–1,200" or "4+" back from the screen.
-fn ends_of(cell: Str) -> (Int, Int) {
-  digits = cell.replace(",", "").replace("+", "–{Int.max_value()}")
-  (low, high) = digits.cut_text("–")
-  (
-    low.to_int() else panic("{cell} isn't a range"),
-    (high else low).to_int() else panic("{cell} isn't a range"),
-  )
+fn Trial.view(edit self, lead: Int, question: Question, burst: Burst) {
+  now = @screen.now.seconds()
+  append("{now + lead} q{question}\n".repeat(burst))
+  @model.add(now + lead, "q{question}", burst, now)
 }
 
-fn shows(cell: Str, truth: Int) -> Bool { ends_of(cell).0 <= truth <= ends_of(cell).1 }
+fn Trial.selected_question(edit self) -> Text? {
+  selection = @screen.selection()
+  try selection.words().first_where(word => word.starts_with("q"))
+}
 
-// Checks the text on the screen against a count of every view. It uses nothing of the board's.
-fn expect_truthful(lines: [Text], seen: [(Second, Question, Burst)]) {
-  recent_slice = seen.map(view => view.0 / 10).max() else return
-  counts = [recent_slice, recent_slice - 1].map(slice => List.filled_by(6, question => {
-    seen.filter(view => view.0 / 10 == slice and view.1 == question).sum(view => view.2)
-  }))
-
-  for question in 0..6 {
-    (recent, earlier) = (counts[0][question], counts[1][question])
-    line = lines.first_where(text => text.contains(" q{question} ") and not text.starts_with("╭"))
-      else continue
-    [rank, _, shown_recent, shown_earlier, trend, ..] =
-      line.trim_prefix("◆").words().list() else panic("{line}")
-    expect shows(rank, 1 + counts[0].count(other => other > recent))
-    expect shows(shown_recent, recent)
-    if line.ends_with("too early") { continue }
-
-    expect shows(shown_earlier, earlier)
-    expect (trend == "▲") == (ends_of(shown_recent).0 > ends_of(shown_earlier).1)
-    if line.starts_with("◆") {
-      expect ends_of(shown_recent) == (recent, recent)
-        and ends_of(shown_earlier) == (earlier, earlier)
+// Takes one step, checks the whole screen, and returns its rows.
+fn Trial.run(edit self, step: Step) -> List<screen_text.ShownRow> {
+  match step {
+    :view(age, question, burst) => @view(-age, question, burst)
+    :view_ahead(question) => @view(61, question, 1)
+    :wait(seconds) => @screen.now += 1s * seconds
+    :press(:down) => @screen.press(down)
+    :press(:up) => @screen.press("\x1b[A")
+    :press(:pin) => {
+      if @selected_question() is some(question) { @model.toggle_pin(question) }
+      @screen.press("p")
     }
+    :press(:order) => {
+      @screen.press("r")
+      @shows_all = not @shows_all
+    }
+  }
+
+  lines = @screen.lines()
+  rows = screen_text.rows(lines)
+  if @shows_all { @model.expect_shown(lines) } else { @expect_only_rising(lines) }
+
+  if not rows.is_empty() {
+    question = @selected_question()
+    selected = rows.first_where(row => row.question == question) else panic("no row is selected")
+    expect screen_text.panel(lines) == plain_count.panel_for(selected)
+  }
+
+  rows
+}
+
+// Looks at the whole list to compare with, and then goes back to the row that was selected.
+fn Trial.expect_only_rising(edit self, lines: [Text]) {
+  selected = @screen.app.selected
+  @screen.press("r")
+  whole_list = @screen.lines()
+  @screen.press("r" + down.repeat(selected))
+
+  @model.expect_shown(whole_list)
+  expected = screen_text.rows(whole_list).filter(row => row.is_pinned or row.trend.starts_with("▲"))
+  expect screen_text.rows(lines).sorted_by(row => row.question)
+    == expected.sorted_by(row => row.question)
+  expect screen_text.unlisted_ceiling(lines) == screen_text.unlisted_ceiling(whole_list)
+}
+
+test "whatever is viewed and pressed, the screen tells the truth" (
+  limit: Limit,
+  slices_per_window: SlicesPerWindow,
+  steps: List<Step>,
+) {
+  set_time_limit(120s)
+  var trial = Trial.new(limit, slices_per_window)
+  for step in steps { _ = trial.run(step) }
+}
+
+fn busy_step(edit rng: random.Rng) -> Step {
+  match rng.below(16) {
+    0 => :wait(rng.below(20))
+    1 => :view_ahead(rng.below(6))
+    2 => :view(rng.below(40), rng.below(6), 1 + rng.below(40))
+    3 => :press(:down)
+    4..=6 => :press(Key.all[rng.below(Key.all.size)])
+    else => :view(0, rng.below(6), 1 + rng.below(40))
   }
 }
 
-test "whatever is viewed and pressed, the screen tells the truth" (steps: List<Step>) {
-  var screen = Screen.new(3, ""), seen = List<(Second, Question, Burst)>()
-  for step in steps {
-    match step {
-      :view(second, question, burst) => {
-        append("{second} q{question}\n".repeat(burst))
-        seen.push((second, question, burst))
-      }
-      :press(key) => screen.press(key_bytes(key))
-    }
+// Generated lists are mostly too short to fill both windows.
+test "it does so on a long, busy run, which has every kind of trend and rank" {
+  set_time_limit(120s)
+  slices_per_window = each(1, 2, 3)
+  var trial = Trial.new(8 * slices_per_window, slices_per_window), rng = random.new(1)
+  var rows = List<screen_text.ShownRow>()
+  for step in [Step.view(0, 0, 1), :press(:pin)] { rows.append(trial.run(step)) }
+  for _ in 0..500 { rows.append(trial.run(busy_step(edit rng))) }
 
-    lines = screen.lines()
-    expect_truthful(lines, seen)
-    expect screen.app.snapshot.counters_in_use <= 6
+  for trend in ["▲", "not rising", "too early"] {
+    for is_pinned in [false, true] {
+      expect rows.any(row => row.trend.starts_with(trend) and row.is_pinned == is_pinned)
+    }
   }
+
+  expect rows.any(row => row.trend == "unclear")
+  expect rows.any(row => row.rank.low == row.rank.high)
+  expect rows.any(row => row.rank.low < row.rank.high < screen_text.no_worst_rank)
+  expect rows.any(row => row.rank.high == screen_text.no_worst_rank)
 }
 
 test "a screen of any size can be drawn" {

@@ -1,0 +1,60 @@
+// Reads the text on the screen back into numbers, for tests. It uses nothing of the program's.
+
+pub data Ends { low: Int, high: Int }
+
+// `earlier` is none where the screen has "?".
+pub data ShownRow {
+  is_pinned: Bool,
+  rank: Ends,
+  question: Text,
+  recent: Ends,
+  earlier: Ends?,
+  trend: Text,
+}
+
+pub const no_worst_rank = Int.max_value()
+
+pub fn Ends.holds(self, truth: Int) -> Bool { @low <= truth <= @high }
+
+pub fn number(cell: Str) -> Int {
+  cell.replace(",", "").to_int() else panic("{cell} isn't a number")
+}
+
+// Reads "5", "3–1,200" or "4+".
+fn ends_of(cell: Str) -> Ends {
+  if cell.strip_suffix("+") is some(best) { return Ends { low: number(best), high: no_worst_rank } }
+  (low, high) = cell.cut_text("–")
+  Ends { low: number(low), high: number(high else low) }
+}
+
+// Every line from the table's header to the next blank one has to be a row.
+pub fn rows(lines: [Text]) -> List<ShownRow> {
+  header = lines.find("Rank Question Recent Earlier Trend") else return []
+  below = lines[header + 1..]
+  below[..below.find("") else panic("the table fills the screen")].map(line => {
+    cells = line.trim_prefix("◆").words().list()
+    [rank, question, recent, earlier, _, ..] = cells else panic("{line} isn't a row")
+    ShownRow {
+      is_pinned: line.starts_with("◆"),
+      rank: ends_of(rank),
+      question,
+      recent: ends_of(recent),
+      earlier: if earlier == "?" { none } else { ends_of(earlier) },
+      trend: cells[4..].join(" "),
+    }
+  })
+}
+
+// The most views that a question with no counter is said to have. Silence means that it has none.
+pub fn unlisted_ceiling(lines: [Text]) -> Int {
+  rest = lines.filter_map(line => line.strip_prefix("A question with no counter had at most "))
+  number((rest.first() else return 0).cut(' ').0)
+}
+
+// The panel's title and its sentences, without its border and its history.
+pub fn panel(lines: [Text]) -> List<Text> {
+  lines
+    .filter(line => line.starts_with("╭") or line.starts_with("│"))
+    .map(line => line.words().filter(word => word.is_ascii()).join(" "))
+    .filter(text => not text.is_empty())
+}
