@@ -25,6 +25,15 @@ test "q quits, and the terminal is put back" {
   expect Stdout.out.contains("Why is it null?")
 }
 
+test "the options set the limit and the windows" {
+  run_as_written()
+  Env.arguments = ["views.log", "--counters", "77", "--slice", "7s", "--window", "3"]
+  Stdin.after(2s, "q")
+  expect main() == 0
+  expect Stdout.out.contains("of 77 counters")
+  expect Stdout.out.contains("Recent 00:01:24–00:01:40, earlier 00:01:03–00:01:24")
+}
+
 test "Ctrl-C isn't a success" {
   run_as_written()
   Stdin.after(1s, "\x03")

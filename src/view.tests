@@ -314,6 +314,27 @@ test "a screen of any size can be drawn" {
   expect screen.session.has_quit()
 }
 
+// Cut short, "1,500–3,800" could pass for an exact 1,500.
+test "a small screen marks a number that's cut off, and has no row without the footnote" {
+  contents = "0 x\n" + "15 a\n".repeat(2300) + "15 b\n".repeat(1500)
+  var screen = Screen.new(1, contents), sizes_with_a_row = 0
+  for width in 1..=80 {
+    for height in [3, 4, 5, 6, 7, 8, 10, 24] {
+      screen.session.resize((width, height))
+      lines = screen.lines()
+      row = lines.first_where(line => line.starts_with("1+")) else continue
+      sizes_with_a_row += 1
+      for cell in row.words() {
+        expect cell.contains("…") or ["1+", "b", "1,500–3,800", "0", "▲", "+1,500"].has(cell)
+      }
+
+      expect lines.join(" ").contains("A question with no counter had at most 2,300 recent views.")
+    }
+  }
+
+  expect sizes_with_a_row >= 200
+}
+
 test "a file isn't called empty before it has been read" {
   var screen = Screen.new(2, views(15, "a"))
   first_frame = screen.render().text()
