@@ -7,18 +7,18 @@ import extra/tui
 pub type Driver { child: exec.Child, screen: tui.Pane }
 
 // The program follows views.log, with its default settings.
-pub fn Driver.start() -> Driver {
+pub fn Driver.start(rows: Size = 40) -> Driver {
   program = settings.program("PROGRAM") else panic("PROGRAM isn't set")
   options = exec.Start {
     input: :terminal,
     output: :terminal,
-    rows: 40,
+    rows,
     columns: 100,
     input_permit: exec.any_input(),
   }
 
   :started(child) = exec.start("{program} views.log", options) else panic("it didn't start")
-  Driver { child, screen: tui.Pane.new(100, 40, 0) }
+  Driver { child, screen: tui.Pane.new(100, rows, 0) }
 }
 
 pub fn Driver.press(self, keys: Str) {
@@ -34,11 +34,15 @@ fn Driver.next_output(self) -> List<u8>? {
 
 // Returns the text on the screen, once a whole frame shows `text`.
 pub fn Driver.wait_for(edit self, text: Str) -> Text {
+  @wait_until("show {text}", shown => shown.contains(text))
+}
+
+pub fn Driver.wait_until(edit self, goal: Str, is_reached: fn(Str) -> Bool) -> Text {
   loop {
     shown = @screen.frame(0).text()
-    if shown.contains(text) and not @screen.is_updating() { return shown }
+    if not @screen.is_updating() and is_reached(shown) { return shown }
     output = @next_output() catch _ { none }
-    _ = @screen.push(output else panic("it didn't show {text}, but {shown}"))
+    _ = @screen.push(output else panic("it didn't {goal}, but showed {shown}"))
   }
 }
 

@@ -9,6 +9,10 @@ const views_per_second = 2000
 // The default windows are ten slices of 30 seconds, and the last slice begins at second 990.
 const earlier_start = 420
 const recent_start = 720
+const counters_per_slice = 500
+
+const end_key = "\x1b[F"
+const page_up_key = "\x1b[5~"
 
 type Counts { earlier: Map<Text, Int> = Map(), recent: Map<Text, Int> = Map() }
 
@@ -31,32 +35,86 @@ fn write_views() -> Counts {
   counts
 }
 
-// Whether a cell such as "5", "3–1,200" or "4+" allows for the true number.
-fn allows(cell: Str, truth: Int) -> Bool {
-  digits = cell.replace(",", "").replace("+", "–{Int.max_value()}")
-  (low, high) = digits.cut_text("–")
-  low.to_int() is some(least) and (high else low).to_int() is some(most) and least <= truth <= most
+fn number(digits: Str) -> Int {
+  digits.replace(",", "").to_int() else panic("{digits} isn't a number")
 }
 
-// Checks the first twenty rows, and returns them.
-fn check_rows(screen: Str, counts: Counts) -> List<Text> {
-  rows = screen.lines()[3..23].map(line => line.replace("━", "").replace("┄", ""))
+// Reads a cell such as "5", "3–1,200" or "4+".
+fn ends_of(cell: Str) -> (Int, Int) {
+  if cell.strip_suffix("+") is some(best) { return (number(best), Int.max_value()) }
+  (low, high) = cell.cut_text("–")
+  (number(low), number(high else low))
+}
+
+fn allows(cell: Str, truth: Int, max_width: Int = Int.max_value()) -> Bool {
+  (low, high) = ends_of(cell)
+  low <= truth <= high and high - low <= max_width
+}
+
+fn panel_title(screen: Str) -> Str { screen.cut_text("╭").1?.cut('\n').0 else "" }
+
+// Leaves out the bars and the scroll bar.
+fn rows_on(screen: Str) -> List<Text> {
+  above_panel = screen.cut_text("╭").0.replace("━", "").replace("┄", "").replace("┃", "")
+  above_panel.lines()[3..].map(line => line.words().list().join(" "))
+}
+
+// Pages through the whole list from its end. The top row is selected before and after.
+fn read_list(edit board: Driver, top_screen: Str) -> List<Text> {
+  var screen: Text = top_screen, key = end_key, rows = List<Text>()
+  loop {
+    board.press(key)
+    screen = board.wait_until("move", shown => panel_title(shown) != panel_title(screen))
+    rows = rows_on(screen).filter(row => not rows.has(row)) + rows
+    if panel_title(screen) == panel_title(top_screen) { return rows }
+    key = page_up_key
+  }
+}
+
+// Checks every row, and the most that's allowed for a question with no row. Returns the rows.
+fn check_list(edit board: Driver, screen: Str, counts: Counts, pins: Size) -> List<Text> {
+  rows = read_list(edit board, screen)
+  ascending = counts.recent.values().sorted()
+  recent_doubt = ascending.sum() / (counters_per_slice - pins)
+  earlier_doubt = counts.earlier.values().sum() / (counters_per_slice - pins)
+  var listed = Set<Text>()
   for row in rows {
-    [rank, question, shown_recent, shown_earlier, trend, ..] =
-      row.trim_prefix("◆").words().list() else panic("this isn't a row: {row}")
+    cells = row.trim_prefix("◆").words().list()
+    [rank, question, shown_recent, shown_earlier, _, ..] =
+      cells else panic("this isn't a row: {row}")
+    listed.add(question)
     recent = counts.recent.get(question) else 0
     earlier = counts.earlier.get(question) else 0
-    place = 1 + counts.recent.count((_, other) => other > recent)
+    place = 1 + ascending.size - ascending.partition_point(other => other <= recent)
     is_true = allows(rank, place)
-      and allows(shown_recent, recent)
-      and allows(shown_earlier, earlier)
-      and (trend != "▲" or recent > earlier)
+      and allows(shown_recent, recent, recent_doubt)
+      and allows(shown_earlier, earlier, earlier_doubt)
+      and cells[4..].join(" ") == trend_for(ends_of(shown_recent), ends_of(shown_earlier))
     if not is_true {
       panic("it's rank {place}, with {recent} and {earlier} views: {row}")
     }
   }
 
+  if listed.size != rows.size { panic("a question has two rows") }
+  check_unlisted(screen, counts, listed, recent_doubt)
   rows
+}
+
+fn trend_for(recent: (Int, Int), earlier: (Int, Int)) -> Text {
+  if recent.0 > earlier.1 { return "▲ +{(recent.0 - earlier.1).with_commas()}" }
+  if recent.1 <= earlier.0 { "not rising" } else { "unclear" }
+}
+
+fn check_unlisted(screen: Str, counts: Counts, listed: Set<Text>, recent_doubt: Int) {
+  footnote = screen.cut_text("A question with no counter had at most ").1
+    else panic("it doesn't say how busy a question with no counter could be")
+  ceiling = number(footnote.cut(' ').0)
+  if ceiling > recent_doubt { panic("{ceiling} is more than the counters allow for") }
+  for question, count in counts.recent {
+    if count > ceiling and not listed.has(question) {
+      panic("{question} has no row, but had {count} views, which is over {ceiling}")
+    }
+  }
 }
 
 fn has_exact_counts(row: Str) -> Bool {
@@ -65,8 +123,9 @@ fn has_exact_counts(row: Str) -> Bool {
 
 fn main() {
   counts = write_views()
-  var board = Driver.start()
-  rows = check_rows(board.wait_for("10,000 of 10,000 counters"), counts)
+  var board = Driver.start(rows: 120)
+  screen = board.wait_for("10,000 of 10,000 counters")
+  rows = check_list(edit board, screen, counts, pins: 0)
   if not rows.any(row => row.contains("outage") and row.contains("▲")) {
     panic("it missed the outage")
   }
@@ -74,7 +133,8 @@ fn main() {
   if has_exact_counts(rows[15]) { panic("there's nothing for a pin to settle") }
 
   board.press("\x1b[B".repeat(15) + "p")
-  pinned = check_rows(board.wait_for("◆"), counts)[0]
+  recounted = board.wait_for("◆")
+  pinned = check_list(edit board, recounted, counts, pins: 1)[0]
   if not has_exact_counts(pinned) { panic("the pin isn't exact: {pinned}") }
   board.quit()
 }
