@@ -18,6 +18,7 @@ pub fn Settings.slice_count(self) -> Size { 2 * @slices_per_window }
 // Each slice gets an equal share of the limit.
 pub fn Settings.counters_per_slice(self) -> Size {
   claim result >= 1 and result * 2 * @slices_per_window <= @max_counters
+  claim result == @max_counters / (2 * @slices_per_window)
 
   @max_counters / @slice_count()
 }
@@ -62,18 +63,43 @@ pub type Board {
         == count_in(@views, question, @first_slice + at, @first_slice + at + 1)
     }
   }
+  claim every at in 0..@slices.size {
+    @slices[at].views.size == total_in(@views, @first_slice + at, @first_slice + at + 1)
+  }
 
 // The true number of views of a question in the slices `from..to`.
 pub spec fn count_in(views: [View], question: Str, from: Int, to: Int) -> Int {
   views.count(view => view.question == question and from <= view.slice < to)
 }
 
-pub spec fn Board.true_count(self, question: Str, window: Window) -> Int {
-  middle = @first_slice + @settings.slices_per_window
+// The same, for all questions together.
+pub spec fn total_in(views: [View], from: Int, to: Int) -> Int {
+  views.count(view => from <= view.slice < to)
+}
+
+pub spec fn Board.first_slice_of(self, window: Window) -> Int {
   match window {
-    :earlier => count_in(@views, question, middle - @settings.slices_per_window, middle)
-    :recent => count_in(@views, question, middle, middle + @settings.slices_per_window)
+    :earlier => @first_slice
+    :recent => @first_slice + @settings.slices_per_window
   }
+}
+
+pub spec fn Board.true_count(self, question: Str, window: Window) -> Int {
+  from = @first_slice_of(window)
+  count_in(@views, question, from, from + @settings.slices_per_window)
+}
+
+// The counters that each slice has for the questions that aren't pinned.
+pub spec fn Board.shared_counters(self) -> Int {
+  claim result >= 1
+
+  @settings.max_counters / (2 * @settings.slices_per_window) - @pins.size
+}
+
+// The widest that a range may be: the window's views, divided by a slice's shared counters.
+pub spec fn Board.most_doubt(self, window: Window) -> Int {
+  from = @first_slice_of(window)
+  total_in(@views, from, from + @settings.slices_per_window) / @shared_counters()
 }
 
 pub fn Board.new(settings: Settings, pins: Set<Text> = Set()) -> Board {
@@ -134,17 +160,20 @@ pub fn Board.positions(self, window: Window) -> (Size, Size) {
 pub fn Board.range(self, question: Str, window: Window) -> Range {
   claim result.includes(@true_count(question, window))
   claim if @pins.has(question) { result.low == result.high }
+  claim 0 <= result.low and result.high - result.low <= @most_doubt(window)
 
   (start, end) = @positions(window)
   var low = 0, high = 0
   for at in start..end {
     invariant low <= count_in(@views, question, @first_slice + start, @first_slice + at) <= high
+    invariant 0 <= low and high - low <= @slices[start..at].sum(slice => slice.others.ceiling)
 
     in_slice = @slices[at].range(question)
     low += in_slice.low
     high += in_slice.high
   }
 
+  proof ceilings_are_low(self, window)
   Range { low, high }
 }
 
@@ -187,6 +216,9 @@ pub fn Board.recent_questions(self) -> Set<Text> {
 
 // The most recent views that any other question can have had.
 pub fn Board.recent_ceiling(self) -> Int {
+  claim 0 <= result <= @most_doubt(:recent)
+
+  proof ceilings_are_low(self, :recent)
   @slices[@settings.slices_per_window..].sum(slice => slice.others.ceiling)
 }
 
@@ -210,4 +242,35 @@ proof fn counts_add_up(views: [View], question: Str, from: Int, middle: Int, to:
   require from <= middle <= to
   claim count_in(views, question, from, middle) + count_in(views, question, middle, to)
     == count_in(views, question, from, to)
+}
+
+proof fn ceilings_are_low(board: Board, window: Window) {
+  spec start = board.first_slice_of(window) - board.first_slice
+  spec end = start + board.settings.slices_per_window
+  claim 0 <= board.slices[start..end].sum(slice => slice.others.ceiling) <= board.most_doubt(window)
+
+  ceilings_add_up(board, start, end)
+}
+
+proof fn ceilings_add_up(board: Board, start: Int, end: Int) {
+  require 0 <= start <= end <= board.slices.size
+  claim board.slices[start..end].sum(slice => slice.others.ceiling) * board.shared_counters()
+    <= total_in(board.views, board.first_slice + start, board.first_slice + end)
+  decreases end
+
+  if start < end {
+    ceilings_add_up(board, start, end - 1)
+    summary.doubt_is_small(board.slices[end - 1].others)
+    totals_add_up(
+      board.views,
+      board.first_slice + start,
+      board.first_slice + end - 1,
+      board.first_slice + end,
+    )
+  }
+}
+
+proof fn totals_add_up(views: [View], from: Int, middle: Int, to: Int) {
+  require from <= middle <= to
+  claim total_in(views, from, middle) + total_in(views, middle, to) == total_in(views, from, to)
 }

@@ -51,12 +51,23 @@ pub spec fn is_truthful(row: Row, board: Board) -> Bool {
   }
 }
 
+pub spec fn is_narrow(row: Row, board: Board) -> Bool {
+  row.recent.low >= 0
+    and row.recent.high - row.recent.low <= board.most_doubt(:recent)
+    and row.earlier.low >= 0
+    and row.earlier.high - row.earlier.low <= board.most_doubt(:earlier)
+}
+
 pub fn Chart.of(board: Board) -> Chart {
   claim every row in result.rows { is_truthful(row, board) }
   claim every question: Text {
     result.rows.any(row => row.question == question)
       or board.true_count(question, :recent) <= result.unlisted_ceiling
   }
+
+  // No range is wider, and no question without a row is said to be busier, than the counters force.
+  claim every row in result.rows { is_narrow(row, board) }
+  claim 0 <= result.unlisted_ceiling <= board.most_doubt(:recent)
 
   // Every pin is listed, and a row that's marked as pinned is exact.
   claim every pin in board.pins {

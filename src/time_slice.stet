@@ -11,9 +11,12 @@ pub type TimeSlice {
   claim every question: Text {
     @views.count_of(question) == (@pinned.get(question) else @others.views.count_of(question))
   }
+  claim @others.views.size <= @views.size
 
 pub spec fn TimeSlice.is_for(self, capacity: Int, pins: Set<Text>) -> Bool {
-  @pinned.size + @others.capacity == capacity and every pin in pins { @pinned.has(pin) }
+  @pinned.size == pins.size
+    and @others.capacity == capacity - pins.size
+    and every pin in pins { @pinned.has(pin) }
 }
 
 pub fn TimeSlice.new(capacity: Size, pins: Set<Text>) -> TimeSlice {
@@ -36,6 +39,7 @@ pub fn TimeSlice.add(edit self, question: Str) {
 pub fn TimeSlice.range(self, question: Str) -> Range {
   claim result.includes(@views.count_of(question))
   claim if @pinned.has(question) { result.low == result.high }
+  claim 0 <= result.low and result.high - result.low <= @others.ceiling
 
   if @pinned.get(question) is some(count) {
     Range { low: count, high: count }
