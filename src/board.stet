@@ -35,7 +35,7 @@ pub fn Settings.slice_at(self, time: Moment) -> Int {
 
 pub type Window = earlier | recent
 
-pub spec data View { slice: Int, question: Text }
+pub spec data View { time: Moment, slice: Int, question: Text }
 
 // An empty board stands before any time that a view can have.
 const before_all_slices = -(1 << 60)
@@ -56,6 +56,11 @@ pub type Board {
   claim @slices.size == @settings.slice_count()
   claim @pins.size <= @settings.max_pins()
   claim every slice in @slices { slice.is_for(@settings.counters_per_slice(), @pins) }
+  claim @start == @views.first()?.time
+  claim every view in @views { @latest is some(latest) and view.time <= latest }
+  claim if @latest is some(latest) {
+    any view in @views { view.time == latest }
+  }
   claim every view in @views { view.slice < @first_slice + @slices.size }
   claim every at in 0..@slices.size {
     every question: Text {
@@ -102,9 +107,16 @@ pub spec fn Board.most_doubt(self, window: Window) -> Int {
   total_in(@views, from, from + @settings.slices_per_window) / @shared_counters()
 }
 
+// Whether the first view was no later than the start of the earlier window.
+pub spec fn Board.has_history(self) -> Bool {
+  @views.first() is some(first)
+    and first.time.micros() <= @first_slice * @settings.slice_length.micros()
+}
+
 pub fn Board.new(settings: Settings, pins: Set<Text> = Set()) -> Board {
   require pins.size <= settings.max_pins()
   claim result.settings == settings and result.pins == pins and result.views.is_empty()
+  claim result.first_slice == before_all_slices
 
   Board {
     settings,
@@ -117,19 +129,19 @@ pub fn Board.last_slice(self) -> Int { @first_slice + @slices.size - 1 }
 
 // Returns false if the view is too old for either window.
 pub fn Board.add(edit self, time: Moment, question: Str) -> Bool {
-  claim @views == old @views + [View { slice: @settings.slice_at(time), question }]
+  claim @views == old @views + [View { time, slice: @settings.slice_at(time), question }]
   claim @last_slice() == max((old self).last_slice(), @settings.slice_at(time))
   claim result == (@settings.slice_at(time) >= @first_slice)
   claim @settings == old @settings and @pins == old @pins
 
-  if @start is none { @start = time }
-  @latest = max(time, @latest else time)
   slice = @settings.slice_at(time)
   if slice > @last_slice() { @advance(slice - @last_slice()) }
 
   is_in_time = slice >= @first_slice
   if is_in_time { @slices[slice - @first_slice].add(question) }
-  @views = proof_only(@views + [View { slice, question }])
+  if @start is none { @start = time }
+  @latest = max(time, @latest else time)
+  @views = proof_only(@views + [View { time, slice, question }])
   is_in_time
 }
 
@@ -229,7 +241,9 @@ pub fn Board.window_start(self, window: Window) -> Moment {
 
 // Whether the views go back far enough for the earlier counts to be complete.
 pub fn Board.covers_earlier_window(self) -> Bool {
-  @start is some(start) and start <= @window_start(:earlier)
+  claim result == @has_history()
+
+  @start is some(start) and start.micros().ceil_div(@settings.slice_length.micros()) <= @first_slice
 }
 
 pub fn Board.counters_in_use(self) -> Int {

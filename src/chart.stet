@@ -51,6 +51,17 @@ pub spec fn is_truthful(row: Row, board: Board) -> Bool {
   }
 }
 
+// The trend says all that the row's ranges allow.
+pub spec fn is_decisive(row: Row, board: Board) -> Bool {
+  gain = row.recent.low - row.earlier.high
+  match row.trend {
+    :too_early => not board.has_history()
+    :rising(least) => board.has_history() and least == gain
+    :not_rising => board.has_history() and row.recent.high <= row.earlier.low
+    :too_close => board.has_history() and gain <= 0 and row.recent.high > row.earlier.low
+  }
+}
+
 pub spec fn is_narrow(row: Row, board: Board) -> Bool {
   row.recent.low >= 0
     and row.recent.high - row.recent.low <= board.most_doubt(:recent)
@@ -69,11 +80,23 @@ pub fn Chart.of(board: Board) -> Chart {
   claim every row in result.rows { is_narrow(row, board) }
   claim 0 <= result.unlisted_ceiling <= board.most_doubt(:recent)
 
+  claim every row in result.rows { is_decisive(row, board) }
+
+  // A question that gained more than the doubt of both windows is never missed.
+  claim every question: Text {
+    if board.has_history()
+        and board.true_count(question, :recent) - board.true_count(question, :earlier)
+          > board.most_doubt(:recent) + board.most_doubt(:earlier) {
+      any row in result.rows { row.question == question and row.trend is :rising(_) }
+    }
+  }
+
   // Every pin is listed, and a row that's marked as pinned is exact.
   claim every pin in board.pins {
     result.rows.any(row => row.question == pin and row.is_pinned)
   }
 
+  claim every row in result.rows { row.is_pinned == board.pins.has(row.question) }
   claim every row in result.rows {
     if row.is_pinned {
       row.recent.low == row.recent.high and row.earlier.low == row.earlier.high
