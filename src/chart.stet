@@ -69,6 +69,17 @@ pub spec fn is_narrow(row: Row, board: Board) -> Bool {
     and row.earlier.high - row.earlier.low <= board.most_doubt(:earlier)
 }
 
+// Whether a question's recent count is twice the doubt away from zero, and from every other's.
+pub spec fn stands_clear(question: Text, board: Board) -> Bool {
+  own = board.true_count(question, :recent)
+  margin = 2 * board.most_doubt(:recent)
+  own >= margin and every other: Text {
+    other == question
+      or board.true_count(other, :recent) <= own - margin
+      or board.true_count(other, :recent) > own + margin
+  }
+}
+
 pub fn Chart.of(board: Board) -> Chart {
   claim every row in result.rows { is_truthful(row, board) }
   claim every question: Text {
@@ -112,6 +123,16 @@ pub fn Chart.of(board: Board) -> Chart {
     row.rank.allows(true_counts(board, result.rows), at, result.unlisted_ceiling)
   }
 
+  // A rank allows no more places than the ranges do, so it's certain for a question that stands
+  // clear.
+  claim every row in result.rows {
+    row.rank.fits(row.recent, result.rows.map(other => other.recent), result.unlisted_ceiling)
+  }
+
+  claim every row in result.rows {
+    if stands_clear(row.question, board) { row.rank.worst == row.rank.best }
+  }
+
   questions = board.recent_questions().keys()
   ranges = questions.map(question => board.range(question, :recent))
   unlisted_ceiling = board.recent_ceiling()
@@ -133,6 +154,20 @@ pub fn Chart.of(board: Board) -> Chart {
   })
 
   prove true_counts(board, rows) == counts
+  prove rows.map(row => row.recent) == ranges
+  prove every at, row in rows {
+    if stands_clear(row.question, board) { row.rank.worst == row.rank.best }
+  } by {
+    prove every other_at, other in ranges {
+      other_at == at
+        or other.high <= ranges[at].low
+        or other.low > ranges[at].high
+        or not stands_clear(row.question, board)
+    }
+
+    ranks.apart_is_certain(ranges, unlisted_ceiling, places[at], at)
+  }
+
   Chart { rows, unlisted_ceiling }
 }
 
