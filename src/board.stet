@@ -247,6 +247,7 @@ pub fn Board.covers_earlier_window(self) -> Bool {
 }
 
 pub fn Board.counters_in_use(self) -> Int {
+  claim result == @slices.sum(slice => slice.pinned.size + slice.others.counters.size)
   claim result <= @settings.max_counters
 
   @slices.sum(slice => slice.counters_in_use())
