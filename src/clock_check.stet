@@ -15,13 +15,47 @@ pub type ClockCheck {
   // a minute. So memory doesn't grow with the number of lines, or of those that are skipped.
   cutoffs: List<Cutoff> = [],
   // The lines that begin before this offset have had their answers.
-  checked_to: Size = 0,
+  pub readonly checked_to: Size = 0,
+}
+  claim @cutoffs.is_empty() == (@checked_to == 0)
+  claim every cutoff in @cutoffs { cutoff.offset < @checked_to }
+  claim every j in 0..@cutoffs.size {
+    every i in 0..j { @cutoffs[i].offset < @cutoffs[j].offset }
+  }
+
+// Whether a view would be called ahead if its line were read again.
+pub spec fn ClockCheck.recalls_ahead(self, offset: Int, time: Moment) -> Bool {
+  @cutoffs.get(position_for(@cutoffs, offset)) is some(cutoff) and time > cutoff.latest_allowed
 }
 
-pub fn ClockCheck.new() -> ClockCheck { ClockCheck {} }
+// The position of the last cutoff that begins by `offset`, or else of the first.
+spec fn position_for(cutoffs: [Cutoff], offset: Int) -> Int {
+  cutoffs.find_last_where(cutoff => cutoff.offset <= offset) else 0
+}
+
+pub fn ClockCheck.new() -> ClockCheck {
+  claim result.checked_to == 0
+
+  ClockCheck {}
+}
 
 // `offset` is where the view's line begins in the file.
 pub fn ClockCheck.is_ahead(edit self, offset: Size, time: Moment, now: Moment) -> Bool {
+  // A new line is judged by the clock, and an old one isn't.
+  claim if offset >= old @checked_to {
+    result == (time.micros() - now.micros() > 60_000_000) and @checked_to == offset + 1
+  } else {
+    identical(self, old self)
+  }
+
+  // This answer is remembered, and no earlier one changes.
+  claim result == @recalls_ahead(offset, time)
+  claim every earlier in 0..old @checked_to {
+    every other: Moment {
+      @recalls_ahead(earlier, other) == (old self).recalls_ahead(earlier, other)
+    }
+  }
+
   if offset < @checked_to { return time > @cutoffs[@cutoff_for(offset)].latest_allowed }
 
   latest_allowed = now + max_clock_lead
@@ -36,10 +70,18 @@ pub fn ClockCheck.is_ahead(edit self, offset: Size, time: Moment, now: Moment) -
 
 // Drops what's only needed for the lines before `offset`, which mustn't be asked about again.
 pub fn ClockCheck.forget_before(edit self, offset: Size) {
+  claim @checked_to == old @checked_to
+  claim every later in offset..@checked_to {
+    every time: Moment {
+      @recalls_ahead(later, time) == (old self).recalls_ahead(later, time)
+    }
+  }
+
   @cutoffs.remove_range(0, @cutoff_for(offset))
 }
 
-// The position of the last cutoff that begins by `offset`, or else of the first.
 fn ClockCheck.cutoff_for(self, offset: Size) -> Size {
+  claim result == position_for(@cutoffs, offset)
+
   max(@cutoffs.partition_point(cutoff => cutoff.offset <= offset) - 1, 0)
 }
