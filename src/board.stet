@@ -38,7 +38,7 @@ pub type Window = earlier | recent
 pub spec data View { time: Moment, slice: Int, question: Text }
 
 // An empty board stands before any time that a view can have.
-const before_all_slices = -(1 << 60)
+pub const before_all_slices = -(1 << 60)
 
 pub type Board {
   pub readonly settings: Settings,
@@ -132,7 +132,7 @@ pub fn Board.add(edit self, time: Moment, question: Str) -> Bool {
   claim @views == old @views + [View { time, slice: @settings.slice_at(time), question }]
   claim @last_slice() == max((old self).last_slice(), @settings.slice_at(time))
   claim result == (@settings.slice_at(time) >= @first_slice)
-  claim @settings == old @settings and @pins == old @pins
+  claim @settings == old @settings and identical(@pins, old @pins)
 
   slice = @settings.slice_at(time)
   if slice > @last_slice() { @advance(slice - @last_slice()) }

@@ -1,15 +1,20 @@
 // Puts a file's lines on a board, keeps count of those that can't go there, and knows how much of
 // the file has to be read again to fill the board anew.
-import ./board { Board, Settings }
+part tally_proof
+
+import ./board { Board, Settings, View, before_all_slices }
 import ./clock_check { ClockCheck }
 import ./follower { Line }
-import ./page_view
+import ./page_view { PageView }
+import ./reading { Entry, Reading, counted_views }
 
 pub data Skipped { unreadable: Size = 0, too_old: Size = 0, in_the_future: Size = 0 }
 
 // The line that moved the board on to a slice, and what had been skipped before it. No earlier line
 // is in that slice or a later one.
-data Mark { slice: Int, offset: Size, skipped: Skipped }
+data Mark { slice: Int, offset: Size, skipped: Skipped, entry: ProofOnly<Position> }
+
+spec data Position { at: Int }
 
 pub type Tally {
   pub readonly board: Board,
@@ -18,42 +23,122 @@ pub type Tally {
   // that it too finds that the file covers the earlier window.
   marks: Deque<Mark> = Deque(),
   clock_check: ClockCheck = ClockCheck.new(),
+  // The views of the lines that begin before this offset have been dealt with.
+  next_offset: Size = 0,
+  pub readonly reading: ProofOnly<Reading> =
+    proof_only(Reading { entries: [], start: 0, next: 0, peak: 0, is_in_step: true }),
 }
+  claim if @reading.is_in_step {
+    offsets_agree(@reading, @next_offset, @clock_check.checked_to)
+  }
+  claim if @reading.is_in_step {
+    @board.views == counted_views(@reading.entries[@reading.start..@reading.next])
+  }
+  claim if @reading.is_in_step { slices_are_right(@reading.entries, @board.settings) }
+  claim if @reading.is_in_step { marks_agree(@marks.items(), @reading) }
+  claim if @reading.is_in_step {
+    answers_are_kept(@reading.entries, first_mark_at(@marks.items()), @clock_check)
+  }
+  claim if @reading.is_in_step { windows_agree(@board, @marks.items(), @reading) }
 
 pub fn Tally.new(settings: Settings, pins: Set<Text> = Set()) -> Tally {
+  claim result.board.settings == settings and result.board.pins == pins
+  claim result.reading.entries.is_empty() and result.reading.is_in_step
+
   Tally { board: Board.new(settings, pins) }
 }
 
 // `line` is none if it was too long to read.
 pub fn Tally.add_line(edit self, line: Line?, now: Moment) {
-  some(Line { offset, bytes }) = line else return @skip_unreadable()
-  if bytes.trim().is_empty() { return }
-  view = page_view.parse(bytes) else return @skip_unreadable()
+  claim @board.settings == old @board.settings and identical(@board.pins, old @board.pins)
 
-  if @clock_check.is_ahead(offset, view.time, now) {
-    @skipped.in_the_future += 1
-  } else if @board.add(view.time, view.question) {
-    @mark_if_moved(offset)
+  // Every line that parses is in the reading, and no other is.
+  claim if line is some(read) and page_view.parse(read.bytes) is some(view) {
+    @reading == (old @reading).after(entry_for(read.offset, view, now, @board.settings))
   } else {
-    @skipped.too_old += 1
+    @reading == old @reading
+  }
+
+  some(Line { offset, bytes }) = line else return @skip_unreadable()
+  if page_view.parse(bytes) is some(view) {
+    @add_view(offset, view, now)
+  } else if not bytes.trim().is_empty() {
+    @skip_unreadable()
+  }
+}
+
+// A view counts unless it's more than a minute ahead of the clock when it's first read.
+pub spec fn entry_for(offset: Int, view: PageView, now: Moment, settings: Settings) -> Entry {
+  Entry {
+    offset,
+    view: View { time: view.time, slice: settings.slice_at(view.time), question: view.question },
+    is_counted: view.time.micros() - now.micros() <= 60_000_000,
   }
 }
 
 fn Tally.skip_unreadable(edit self) { @skipped.unreadable += 1 }
 
-fn Tally.mark_if_moved(edit self, offset: Size) {
-  if @marks.last() is some(last) and last.slice >= @board.last_slice() { return }
-  @marks.push_back(Mark { slice: @board.last_slice(), offset, skipped: @skipped })
-  while @marks.size >= 2 and @marks[1].slice < @board.first_slice { _ = @marks.pop_front() }
-  @clock_check.forget_before(@marks[0].offset)
+fn Tally.add_view(edit self, offset: Size, view: PageView, now: Moment) {
+  claim @board.settings == old @board.settings and identical(@board.pins, old @board.pins)
+  claim @reading == (old @reading).after(entry_for(offset, view, now, @board.settings))
+
+  if @clock_check.is_ahead(offset, view.time, now) {
+    @skipped.in_the_future += 1
+  } else if not @board.add(view.time, view.question) {
+    @skipped.too_old += 1
+  } else if not (@marks.last() is some(last) and last.slice >= @board.last_slice()) {
+    @marks.push_back(Mark {
+      slice: @board.last_slice(),
+      offset,
+      skipped: @skipped,
+      entry: proof_only(Position { at: @reading.next }),
+    })
+
+    drop_old_marks(edit @marks, @board.first_slice)
+    @clock_check.forget_before(@marks[0].offset)
+  }
+
+  @next_offset = offset + 1
+  @reading = proof_only(@reading.after(entry_for(offset, view, now, @board.settings)))
+}
+
+fn drop_old_marks(edit marks: Deque<Mark>, first_slice: Int) {
+  claim marks.size <= (old marks).size
+    and identical(marks.items(), (old marks).items()[(old marks).size - marks.size..])
+  claim marks.size == (old marks).size or (marks.size >= 1 and marks[0].slice < first_slice)
+
+  while marks.size >= 2 and marks[1].slice < first_slice { _ = marks.pop_front() }
+}
+
+// Whether some of the views that a rewind took off the board have yet to be added again.
+pub fn Tally.is_recounting(self) -> Bool {
+  claim if @reading.is_in_step { result == (@reading.next < @reading.entries.size) }
+
+  // However many recounts there have been, the board is then as if there had been none.
+  claim if @reading.is_in_step and not result { @reading.is_on(@board) } by {
+    recount_is_whole(self)
+  }
+
+  @next_offset < @clock_check.checked_to
 }
 
 // Empties the board and changes its pins. Returns the offset from which to add the lines again.
 pub fn Tally.rewind(edit self, pins: Set<Text>) -> Size {
+  claim @board.settings == old @board.settings and @board.pins == pins
+  claim @reading.entries == old @reading.entries and @reading.is_in_step == old @reading.is_in_step
+
+  // The views that are due again are just those from that offset on.
+  claim if @reading.is_in_step {
+    every at, entry in @reading.entries { (at >= @reading.next) == (entry.offset >= result) }
+  }
+
   first = copy @marks.first()
-  self = Tally { board: Board.new(@board.settings, pins), clock_check: @clock_check }
-  mark = first else return 0
-  @skipped = mark.skipped
-  @marks.push_back(mark)
-  mark.offset
+  spec start = first_mark_at(@marks.items())
+  @board = Board.new(@board.settings, pins)
+  @marks.clear()
+  if first is some(mark) { @marks.push_back(mark) }
+  @skipped = first?.skipped else Skipped {}
+  @next_offset = first?.offset else 0
+  @reading = proof_only(Reading { ..@reading, start, next: start })
+  @next_offset
 }
