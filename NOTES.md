@@ -39,6 +39,7 @@
 - The selection stays with its question as rows move, except on the top row.
 - While a backlog is read, or the views are counted again for a pin, the last chart stays on show.
 - The file counts as replaced if another takes its name, or if the last 256 bytes that were read are
-  gone or changed. An edit further back isn't noticed.
+  gone or changed, even during a recount. An edit further back is only noticed if it keeps a recount
+  from getting back to the last view.
 - If the file can't be opened at the start, the exit code is 1. If a later read fails, the screen
   says so, and it's tried again.

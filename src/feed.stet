@@ -41,10 +41,20 @@ pub fn Feed.open(path: Path, settings: Settings, pins: Set<Text> = Set()) -> Fee
 
 // Returns a snapshot if there's something new to show. After a failure, it can be called again.
 pub fn Feed.poll(edit self, now: Moment, max_bytes: Size = bytes_per_poll) -> Snapshot? {
-  if @follower.is_replaced(@path) {
-    @restart(now)
-    return Snapshot {}
+  claim @tally.board.settings == old @tally.board.settings
+  claim @tally.board.pins == old @tally.board.pins
+  claim @restarted == now or (old @tally.reading.entries).is_prefix_of(@tally.reading.entries)
+
+  // A snapshot is blank because the board has started again, or else it shows a board that has all
+  // the views that were read. It's never from the middle of a recount.
+  claim if succeeds and result is some(snapshot) {
+    (snapshot == Snapshot {} and @restarted == now and @tally.reading.entries.is_empty())
+      or (snapshot.chart == Chart.of(@tally.board)
+        and snapshot.counters_in_use == @tally.board.counters_in_use()
+        and if @tally.reading.is_in_step { @tally.reading.is_on(@tally.board) })
   }
+
+  if @follower.is_replaced(@path) { return @restart(now) }
 
   if @recount_from is some(offset) {
     @follower.rewind(offset)
@@ -64,17 +74,31 @@ pub fn Feed.poll(edit self, now: Moment, max_bytes: Size = bytes_per_poll) -> Sn
   }
 
   @round = none
+
+  // If the recount has run out of lines, they were changed further back than the follower looks.
+  if @tally.is_recounting() { return @restart(now) }
   if replace(edit @needs_snapshot, false) { @snapshot() } else { none }
 }
 
 // The new file may repeat or leave out views of the old one, so none of the counts can be kept.
-fn Feed.restart(edit self, now: Moment) {
+fn Feed.restart(edit self, now: Moment) -> Snapshot {
   self = Feed { ..Feed.open(@path, @tally.board.settings, @tally.board.pins), restarted: now }
+  Snapshot {}
 }
 
 // Pins or unpins a question. The next round counts the board's views again, so that a pin is exact
 // for the past too. Returns false if there's no counter to spare for another pin.
 pub fn Feed.toggle_pin(edit self, question: Str) -> Bool {
+  spec was = old @tally.board
+  claim result == (was.pins.has(question) or was.shared_counters() > 1)
+  claim every other: Text {
+    @tally.board.pins.has(other) == (was.pins.has(other) != (result and other == question))
+  }
+
+  claim @tally.board.settings == was.settings
+  claim @tally.reading.entries == old @tally.reading.entries
+    and @tally.reading.is_in_step == old @tally.reading.is_in_step
+
   var pins = copy @tally.board.pins
   if pins.has(question) { _ = pins.swap_remove(question) } else { pins.add(question) }
   if pins.size > @tally.board.settings.max_pins() { return false }

@@ -105,6 +105,16 @@ test "a file that's cut short in the middle of a recount starts the board again"
   expect feed.next_snapshot().recent("a") == exactly(4000)
 }
 
+test "a recount that doesn't get back to the last view starts the board again" {
+  var feed = feed_of("100 a\n100 a\n" + "\n".repeat(1000))
+  _ = feed.next_snapshot()
+  io.open_to_write(path).write_at("100 a\n".size, "#")  // The follower doesn't look this far back.
+
+  expect feed.toggle_pin("a")
+  expect feed.poll(now) == Snapshot {} and feed.restarted == now
+  expect feed.next_snapshot().recent("a") == exactly(1)
+}
+
 test "a pin is refused if it would take a slice's last shared counter" {
   var feed = feed_of("100 a\n")
   expect feed.toggle_pin("a") and not feed.toggle_pin("b")
