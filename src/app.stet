@@ -18,6 +18,18 @@ pub type App {
   // The rows on show, as positions in the snapshot's chart.
   listing: List<Size> = [],
 }
+  // Each row is listed once, unless the user has asked for only the rising ones.
+  claim lists_each_once(@listing, @snapshot.chart.rows, @order)
+
+spec fn lists_each_once(listing: [Size], rows: [Row], order: Order) -> Bool {
+  (every at in listing { at < rows.size })
+    and (every j in 0..listing.size {
+      every i in 0..j { listing[i] != listing[j] }
+    })
+    and every at, row in rows {
+      listing.has(at) == (order is :busiest or row.is_pinned or row.trend is :rising(_))
+    }
+}
 
 pub fn App.new(take feed: Feed) -> App { App { feed } }
 
@@ -69,6 +81,8 @@ fn App.show(edit self, take snapshot: Snapshot) {
 
 // Pinned questions are always listed, and come first.
 fn arrange(rows: [Row], order: Order) -> List<Size> {
+  claim lists_each_once(result, rows, order)
+
   var listing = List<Size>.filled_by(rows.size, at => at)
   if order is :rising {
     listing.retain(at => rows[at].is_pinned or rows[at].trend is :rising(_))
