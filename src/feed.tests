@@ -183,3 +183,31 @@ test "however the clock moves, a recount changes nothing" (steps: List<TimedStep
     }
   }
 }
+
+// The padding makes a recount take several reads.
+const padded_views = ["900 a", "975 b", "1062 a", "oops", "990 a", "940 b", "1000 c", "1000 a"]
+  .map(line => "{line}\n{" ".repeat(5000)}\n")
+  .join("")
+
+test "a recount that's interrupted by pins, the clock and failed reads still ends right" {
+  io.save(path, padded_views)
+  roomy = Settings { ..settings, max_counters: 12 }
+  var feed = Feed.open(path, roomy), pinned_all_along = Feed.open(path, roomy, Set.of(["a", "b"]))
+  _ = feed.next_snapshot()
+  polls_between_pins = each(0..4)
+
+  simulate(() => {
+    expect feed.toggle_pin("a")
+    for _ in 0..polls_between_pins {
+      _ = feed.poll(now + 1h, max_bytes: 1) catch _ { none }
+    }
+
+    expect feed.toggle_pin("b")
+    _ = feed.poll(now - 1h) catch _ { none }
+  })
+
+  _ = feed.poll(now + 1h)
+  expect feed.restarted is none and feed.snapshot() == pinned_all_along.next_snapshot()
+  expect feed.snapshot().recent("a") == exactly(2)
+  expect feed.snapshot().skipped == Skipped { unreadable: 1, too_old: 1, in_the_future: 1 }
+}
