@@ -181,6 +181,59 @@ test "the panel explains the selected question, if there's room for it" {
   expect not screen.lines().any(line => line.contains("Too close to call"))
 }
 
+// The text of the table's rows that's drawn in this color.
+fn Screen.colored_in_table(edit self, color: tui.Color) -> List<Text> {
+  _ = @lines()
+  runs = @render()
+    .runs()[3..3 + @app.row_count()]
+    .flat_map(line => line.filter(run => run.style.color == color))
+  runs
+    .filter(run => not run.text.contains("━") and not run.text.is_blank())
+    .map(run => copy run.text.trim())
+}
+
+test "a rank is marked if it isn't certain" {
+  var screen = Screen.new(4, views(15, "a a a a a a a a a c c c c x x y y b b b d"))
+  expect screen.colored_in_table(:yellow) == ["2–3", "2–3", "3+"]
+}
+
+test "a question is red only if it has surely doubled" {
+  // Each may have had two views before.
+  var screen = Screen.new(2, views(0, "x x y y z") + views(15, "a a a a b b b"))
+  expect screen.colored_in_table(:red) == ["a", "▲ +2"]
+  expect screen.colored_in_table(:green) == ["▲ +1"]
+}
+
+// The bottom row of the panel's history, as runs of text, each with whether it's dim.
+fn Screen.history_base(edit self) -> List<(Text, Bool)> {
+  border = @lines().find_where(line => line.starts_with("╰")) else panic("there's no panel")
+  @render()
+    .runs()[border - 1]
+    .filter(run => run.text.contains("█"))
+    .map(run => (run.text.trim(), run.style.dim))
+}
+
+test "the panel draws the selected question's slices, and dims the earlier ones" {
+  settings = Settings { max_counters: 8, slice_length: 10s, slices_per_window: 2 }
+  var screen = Screen.with_settings(
+    settings,
+    views(0, "a") + views(10, "b") + views(20, "a b") + views(30, "a"),
+    (96, 24),
+  )
+  slice = "█".repeat(8)
+  expect screen.history_base() == [(slice, true), (slice.repeat(2), false)]
+
+  screen.press(down)
+  expect screen.history_base() == [(slice, true), (slice, false)]
+}
+
+test "a history that doesn't fit leaves out its oldest slices" {
+  settings = Settings { max_counters: 80, slice_length: 1s, slices_per_window: 20 }
+  var screen =
+    Screen.with_settings(settings, views(0, "a") + views(38, "a") + views(39, "a"), (96, 24))
+  expect screen.history_base() == [("██", false)]
+}
+
 test "a narrow screen leaves out the earlier count" {
   var screen = Screen.new(2, views(0, "x") + views(15, "segfault"), size: (40, 12))
   expect screen.lines().has("1 segfault 1 ▲ +1")
