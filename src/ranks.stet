@@ -69,25 +69,12 @@ pub proof fn apart_is_certain(ranges: [Range], unlisted_ceiling: Int, rank: Rank
   claim if unlisted_ceiling <= ranges[at].low and is_apart(ranges, ranges[at], at) {
     rank.worst == rank.best
   }
-
-  if is_apart(ranges, ranges[at], at) { rivals_are_ahead(ranges, ranges[at], at) }
 }
 
 pub spec fn is_apart(ranges: [Range], own: Range, own_at: Int) -> Bool {
   every at, other in ranges {
     at == own_at or other.high <= own.low or other.low > own.high
   }
-}
-
-proof fn rivals_are_ahead(ranges: [Range], own: Range, own_at: Int) {
-  require is_apart(ranges, own, own_at) and own.low <= own.high
-  require every range in ranges { range.low <= range.high }
-  require 0 <= own_at and if own_at < ranges.size { ranges[own_at] == own }
-  claim ranges.count(other => other.high > own.low)
-    == ranges.count(other => other.low > own.high)
-      + Int(own_at < ranges.size and own.low != own.high)
-
-  if not ranges.is_empty() { rivals_are_ahead(ranges[..ranges.size - 1], own, own_at) }
 }
 
 proof fn busier_counts_are_bounded(
