@@ -99,3 +99,41 @@ test "it doesn't matter how the writes are split" (writes: List<List<Bool>>) {
 
   expect lines.map(line => "{line}\n").join("") == written.trim_end_chars("x")
 }
+
+type Length = empty | short | most_of_a_chunk | under_the_limit | at_the_limit | over_the_limit
+
+table size_of(length: Length) -> Size {
+  :empty           => 0
+  :short           => 7
+  :most_of_a_chunk => 8000
+  :under_the_limit => max_line_bytes - 2
+  :at_the_limit    => max_line_bytes - 1
+  :over_the_limit  => max_line_bytes
+}
+
+type Lines = List<(Length, Bool)> where it.size <= 6
+
+// Each line's offset and size, or none for one that's too long.
+fn Follower.new_spans(edit self) -> List<(Size, Size)?> {
+  var spans = List<(Size, Size)?>()
+  while @read_chunk(line => spans.push(line.map(read => (read.offset, read.bytes.size)))) {}
+  spans
+}
+
+// The proof of a recount assumes this. The chunks end in other places the second time.
+test "going back gives the same lines, at their true offsets" (lines: Lines) {
+  var contents = "", expected = List<(Size, Size)?>()
+  for (length, has_return) in lines {
+    line = "x".repeat(size_of(length)) + if has_return { "\r\n" } else { "\n" }
+    expected.push(if line.size > max_line_bytes { none } else { (contents.size, size_of(length)) })
+    contents.add(line)
+  }
+
+  var follower = following(contents)
+  expect follower.new_spans() == expected
+  for at, span in expected {
+    (offset, _) = span else continue
+    follower.rewind(offset)
+    expect follower.new_spans() == expected[at..] and not follower.is_replaced(path)
+  }
+}
