@@ -49,7 +49,7 @@ Each line of the file is a time, in RFC 3339 or Unix seconds, and then an id, a 
 - Bars are solid up to the lowest possible count, and dotted or shaded up to the highest.
 
 ## What's proved
-For any settings, any pins, and any views that are put on the board in any order:
+**The chart,** for any settings, any pins, and any views that are put on the board in any order:
 - Each row's recent and earlier ranges hold its question's true counts, and a question with no row
   has no more recent views than the stated most.
 - A question is called rising only if its lowest recent count beats its highest earlier one, and it
@@ -57,12 +57,40 @@ For any settings, any pins, and any views that are put on the board in any order
 - The board's counters, pins included, are within the limit after every view.
 - A row's true place is within its rank.
 - Every pinned question has a row, and its counts are exact.
-- Within a slice's summary, no range is wider than its views divided by its counters.
+- The list has each row once. After `r`, it has just the rising and the pinned ones.
+
+**The chart isn't vaguer than it has to be.** A window's *doubt* is its views divided by the counters
+that one slice has left after the pins.
+- No range is wider than its window's doubt, and the stated most for a question with no row is at
+  most the recent doubt.
+- A trend is "too early" exactly when the first view came after the start of the earlier window.
+  Otherwise it's "unclear" only if the ranges overlap, and a question that has gained more than both
+  windows' doubts together always has a row and is called rising.
+- A rank allows just the places that the ranges do. It's certain for a row whose recent count is more
+  than twice the doubt away from every other question's, and from zero.
+
+**Pins and the clock,** however the clock moves and whenever pins change, even during a recount:
+- A view is skipped as in the future exactly when it's over a minute ahead at its first reading.
+- After a recount, the board has the same windows, true counts and "too early" as it would have had
+  without one. No chart is made in the middle of a recount.
+- A pin is refused only if it would take a slice's last shared counter, and changes no other pin.
+
+The first two of those assume that the lines arrive in the file's order, and that reading again from
+an offset gives the same lines. That's only tested, and an edit that isn't noticed (see NOTES.md)
+makes it false. All the proofs are about calls that return: none rules out a panic or a hang.
+
+## What's checked as it runs
+If a recount reaches the end of the file without getting back to the last view, the board starts
+again and says that the file was replaced.
 
 ## What's only tested
-Getting the views from the file to the board is only tested: parsing, following, noticing a new
-file, and reading again after a pin. So are the narrowness of merged ranges, the "too early" rule,
-the keys, and turning rows into text. Generated tests compare the text on the screen with a count of
-every view, and test/large.stet does that for the built program on two million views.
+- **From the file to the views:** parsing a line, following the file, noticing a new one, going back
+  to the right offset, and carrying on after a failed read. So are the counts of skipped lines.
+- **From the chart to the screen:** the options, the keys, the order of the rows, showing the latest
+  chart, and all text, bars and colors.
+
+A generated test compares the rows, the panel's sentences, the heading's numbers and the footnotes
+with a plain count of every view, while pins change and the clock moves. test/large.stet checks every
+row of the built program, and the stated most for all other questions, on two million views.
 
 By hand, with the default settings, a file of 21 million views took 4.5 seconds and 6 MB of memory.

@@ -28,6 +28,7 @@ pub type Tally {
   pub readonly reading: ProofOnly<Reading> =
     proof_only(Reading { entries: [], start: 0, next: 0, peak: 0, is_in_step: true }),
 }
+  // These tie the real fields to the reading. What they add up to is claimed by `is_recounting`.
   claim if @reading.is_in_step {
     offsets_agree(@reading, @next_offset, @clock_check.checked_to)
   }

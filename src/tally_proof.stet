@@ -15,6 +15,7 @@ spec fn offsets_agree(reading: Reading, next_offset: Int, checked_to: Int) -> Bo
     and checked_to == if entries.is_empty() { 0 } else { entries[entries.size - 1].offset + 1 }
 }
 
+// The entries that a recount could reach would be counted or skipped just as they were.
 spec fn answers_are_kept(entries: [Entry], from: Int, check: ClockCheck) -> Bool {
   every at, entry in entries {
     at < from or check.recalls_ahead(entry.offset, entry.view.time) == not entry.is_counted
@@ -65,6 +66,8 @@ spec fn marks_agree(marks: [Mark], reading: Reading) -> Bool {
     }
 }
 
+// The board is back at the latest slice once it has passed the peak. Neither the place where it
+// began, nor the one where the next recount would, leaves out a view of the windows that end there.
 spec fn windows_agree(board: Board, marks: [Mark], reading: Reading) -> Bool {
   entries = reading.entries
   if marks.is_empty() {
