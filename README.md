@@ -59,15 +59,15 @@ Each line of the file is a time, in RFC 3339 or Unix seconds, and then an id, a 
 - Every pinned question has a row, and its counts are exact.
 - The list has each row once. After `r`, it has just the rising and the pinned ones.
 
-**The chart isn't vaguer than it has to be.** A window's *doubt* is its views divided by the counters
-that one slice has left after the pins.
+**The chart isn't vaguer than it has to be.** A window's *doubt* is its views divided by the
+counters that one slice has left after the pins.
 - No range is wider than its window's doubt, and the stated most for a question with no row is at
   most the recent doubt.
 - A trend is "too early" exactly when the first view came after the start of the earlier window.
   Otherwise it's "unclear" only if the ranges overlap, and a question that has gained more than both
   windows' doubts together always has a row and is called rising.
-- A rank allows just the places that the ranges do. It's certain for a row whose recent count is more
-  than twice the doubt away from every other question's, and from zero.
+- A rank allows just the places that the ranges do. It's certain for a row whose recent count is
+  more than twice the doubt away from every other question's, and from zero.
 
 **Pins and the clock,** however the clock moves and whenever pins change, even during a recount:
 - A view is skipped as in the future exactly when it's over a minute ahead at its first reading.
@@ -90,7 +90,7 @@ again and says that the file was replaced.
   chart, and all text, bars and colors.
 
 A generated test compares the rows, the panel's sentences, the heading's numbers and the footnotes
-with a plain count of every view, while pins change and the clock moves. test/large.stet checks every
-row of the built program, and the stated most for all other questions, on two million views.
+with a plain count of every view, while pins change and the clock moves. test/large.stet checks
+every row of the built program, and the stated most for all other questions, on two million views.
 
 By hand, with the default settings, a file of 21 million views took 4.5 seconds and 6 MB of memory.
