@@ -1,14 +1,20 @@
 // Runs the built program, PROGRAM, on a terminal of its own.
 import exec
-import settings
 import tasks
 import extra/tui
 
 pub type Driver { child: exec.Child, screen: tui.Pane }
 
-// The program follows views.log, with its default settings.
-pub fn Driver.start(rows: Size = 40) -> Driver {
-  program = settings.program("PROGRAM") else panic("PROGRAM isn't set")
+pub data Sizes { counters: Int, slice: Duration, window: Int }
+
+// The program follows views.log, with its default settings unless it's given `sizes`.
+pub fn Driver.start(rows: Size = 40, sizes: Sizes? = none) -> Driver {
+  program = Env.get("PROGRAM") else panic("PROGRAM isn't set")
+  command: Command = match sizes {
+    some(Sizes { counters, slice, window }) => "{program} views.log --counters {counters} --slice {exec.any_argument("{slice}")} --window {window}"
+    none => "{program} views.log"
+  }
+
   options = exec.Start {
     input: :terminal,
     output: :terminal,
@@ -17,7 +23,7 @@ pub fn Driver.start(rows: Size = 40) -> Driver {
     input_permit: exec.any_input(),
   }
 
-  :started(child) = exec.start("{program} views.log", options) else panic("it didn't start")
+  :started(child) = exec.start(command, options) else panic("it didn't start")
   Driver { child, screen: tui.Pane.new(100, rows, 0) }
 }
 
