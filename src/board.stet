@@ -1,7 +1,8 @@
 // The counters for the latest slices of time: a recent window, and the earlier one before it.
 //
 // Time comes from the views. The slice of the latest view is the last one of the recent window.
-import ./summary { Range }
+import ./merged { Merged }
+import ./summary
 import ./time_slice { TimeSlice }
 
 pub type SliceLength = Duration
@@ -168,42 +169,30 @@ pub fn Board.positions(self, window: Window) -> (Size, Size) {
   }
 }
 
-// Merges what the window's slices know about a question.
-pub fn Board.range(self, question: Str, window: Window) -> Range {
-  claim result.includes(@true_count(question, window))
-  claim if @pins.has(question) { result.low == result.high }
-  claim 0 <= result.low and result.high - result.low <= @most_doubt(window)
+// Adds up what the window's slices know.
+pub fn Board.merge(self, window: Window) -> Merged {
+  claim every question: Text {
+    0 <= result.low(question) <= @true_count(question, window) <= result.high(question)
+      and result.high(question) - result.low(question) <= result.ceiling
+  }
+
+  claim 0 <= result.ceiling <= @most_doubt(window)
+  claim every pin in @pins { result.has(pin) and result.low(pin) == result.high(pin) }
 
   (start, end) = @positions(window)
-  var low = 0, high = 0
+  var total = Merged.new()
   for at in start..end {
-    invariant low <= count_in(@views, question, @first_slice + start, @first_slice + at) <= high
-    invariant 0 <= low and high - low <= @slices[start..at].sum(slice => slice.others.ceiling)
-
-    in_slice = @slices[at].range(question)
-    low += in_slice.low
-    high += in_slice.high
-  }
-
-  proof ceilings_are_low(self, window)
-  Range { low, high }
-}
-
-// The questions that have a counter in the recent window.
-pub fn Board.recent_questions(self) -> Set<Text> {
-  claim every question: Text {
-    result.has(question) or @true_count(question, :recent) <= @recent_ceiling()
-  }
-
-  claim every pin in @pins { result.has(pin) }
-
-  (start, end) = @positions(:recent)
-  var questions = Set<Text>()
-  for at in start..end {
+    invariant total.ceiling == @slices[start..at].sum(slice => slice.others.ceiling)
     invariant every question: Text {
-      questions.has(question)
-        or count_in(@views, question, @first_slice + start, @first_slice + at)
-          <= @slices[start..at].sum(slice => slice.others.ceiling)
+      0
+          <= total.low(question)
+          <= count_in(@views, question, @first_slice + start, @first_slice + at)
+          <= total.high(question)
+        and total.high(question) - total.low(question) <= total.ceiling
+    }
+
+    invariant every pin in @pins {
+      (at == start or total.has(pin)) and total.low(pin) == total.high(pin)
     }
 
     prove every question: Text {
@@ -220,18 +209,11 @@ pub fn Board.recent_questions(self) -> Set<Text> {
       )
     }
 
-    questions.extend(@slices[at].questions())
+    total.add(@slices[at])
   }
 
-  questions
-}
-
-// The most recent views that any other question can have had.
-pub fn Board.recent_ceiling(self) -> Int {
-  claim 0 <= result <= @most_doubt(:recent)
-
-  proof ceilings_are_low(self, :recent)
-  @slices[@settings.slices_per_window..].sum(slice => slice.others.ceiling)
+  proof ceilings_are_low(self, window)
+  total
 }
 
 // An empty board's windows begin at the earliest Moment that there is.

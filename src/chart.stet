@@ -133,16 +133,17 @@ pub fn Chart.of(board: Board) -> Chart {
     if stands_clear(row.question, board) { row.rank.worst == row.rank.best }
   }
 
-  questions = board.recent_questions().keys()
-  ranges = questions.map(question => board.range(question, :recent))
-  unlisted_ceiling = board.recent_ceiling()
+  (recent_window, earlier_window) = (board.merge(:recent), board.merge(:earlier))
+  questions = recent_window.questions()
+  ranges = questions.map(question => recent_window.range(question))
+  unlisted_ceiling = recent_window.ceiling
   spec counts = questions.map(question => board.true_count(question, :recent))
   places = ranks.of(ranges, unlisted_ceiling)
   proof ranks.ranks_allow_the_truth(ranges, unlisted_ceiling, places, counts)
 
   has_history = board.covers_earlier_window()
   rows = List.filled_by(questions.size, at => {
-    earlier = board.range(questions[at], :earlier)
+    earlier = earlier_window.range(questions[at])
     Row {
       question: questions[at],
       is_pinned: board.pins.has(questions[at]),

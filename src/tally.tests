@@ -13,13 +13,13 @@ test "a line that can't be counted is skipped, and the reason is kept" {
   var tally = tally_of(["1000 a", "", " \t", "nonsense", "5 a", "969 a", "1000 a"])
   tally.add_line(none, now)
   expect tally.skipped == Skipped { unreadable: 2, too_old: 2 }
-  expect tally.board.range("a", :recent) == Range { low: 2, high: 2 }
+  expect tally.board.merge(:recent).range("a") == Range { low: 2, high: 2 }
 }
 
 test "a view that's dated far ahead doesn't empty the board" {
   tally = tally_of(["1000 a", "9999-12-31T23:59:59Z b", "1061 b", "1000 a"])
   expect tally.skipped == Skipped { in_the_future: 2 }
-  expect tally.board.range("a", :recent) == Range { low: 2, high: 2 }
+  expect tally.board.merge(:recent).range("a") == Range { low: 2, high: 2 }
 }
 
 test "a clock may be a minute ahead" { expect tally_of(["1060 a"]).skipped == Skipped {} }

@@ -48,15 +48,14 @@ pub fn TimeSlice.range(self, question: Str) -> Range {
   }
 }
 
-// The questions that have a counter.
-pub fn TimeSlice.questions(self) -> List<Text> {
-  claim every question: Text {
-    result.has(question) or @views.count_of(question) <= @others.ceiling
-  }
+pub spec fn TimeSlice.has_counter(self, question: Str) -> Bool {
+  @pinned.has(question) or @others.counters.has(question)
+}
 
-  claim every pin, _ in @pinned { result.has(pin) }
+pub fn TimeSlice.questions(self) -> Set<Text> {
+  claim every question: Text { result.has(question) == @has_counter(question) }
 
-  @pinned.keys() + @others.counters.keys()
+  Set.of(@pinned.keys() + @others.counters.keys())
 }
 
 pub fn TimeSlice.counters_in_use(self) -> Int { @pinned.size + @others.counters.size }
