@@ -46,7 +46,7 @@ pub type Board {
   // The questions that are counted exactly. They can't change, since their past would be unknown.
   pub readonly pins: Set<Text>,
   // The oldest comes first, and its number is `first_slice`.
-  pub readonly slices: List<TimeSlice>,
+  pub readonly slices: Deque<TimeSlice>,
   pub readonly first_slice: Int = before_all_slices,
   // The time of the first view that was added.
   pub readonly start: Moment? = none,
@@ -56,7 +56,7 @@ pub type Board {
 }
   claim @slices.size == @settings.slice_count()
   claim @pins.size <= @settings.max_pins()
-  claim every slice in @slices { slice.is_for(@settings.counters_per_slice(), @pins) }
+  claim every slice in @slices.items() { slice.is_for(@settings.counters_per_slice(), @pins) }
   claim @start == @views.first()?.time
   claim every view in @views { @latest is some(latest) and view.time <= latest }
   claim if @latest is some(latest) {
@@ -119,11 +119,8 @@ pub fn Board.new(settings: Settings, pins: Set<Text> = Set()) -> Board {
   claim result.settings == settings and result.pins == pins and result.views.is_empty()
   claim result.first_slice == before_all_slices
 
-  Board {
-    settings,
-    pins,
-    slices: List.filled(settings.slice_count(), TimeSlice.new(settings.counters_per_slice(), pins)),
-  }
+  empty = TimeSlice.new(settings.counters_per_slice(), pins)
+  Board { settings, pins, slices: Deque.of(List.filled(settings.slice_count(), empty)) }
 }
 
 pub fn Board.last_slice(self) -> Int { @first_slice + @slices.size - 1 }
@@ -155,10 +152,27 @@ fn Board.advance(edit self, steps: Int) {
     first_slice: old @first_slice + steps,
   })
 
-  count = @slices.size
-  @slices.remove_range(0, min(steps, count))
-  @slices.grow_to(count, TimeSlice.new(@settings.counters_per_slice(), @pins))
+  empty = TimeSlice.new(@settings.counters_per_slice(), @pins)
+  shift(edit @slices, min(steps, @slices.size), empty)
   @first_slice += steps
+}
+
+// This takes time for each step, and none for the slices that stay.
+fn shift(edit slices: Deque<TimeSlice>, steps: Size, empty: TimeSlice) {
+  require steps <= slices.size
+  claim is_shifted(slices.items(), (old slices).items(), steps, empty)
+
+  for done in 0..steps {
+    invariant is_shifted(slices.items(), (old slices).items(), done, empty)
+
+    _ = slices.pop_front()
+    slices.push_back(empty)
+  }
+}
+
+spec fn is_shifted(after: [TimeSlice], before: [TimeSlice], steps: Int, empty: TimeSlice) -> Bool {
+  after.size == before.size
+    and every at, slice in after { identical(slice, before.get(at + steps) else empty) }
 }
 
 // The positions of a window's slices.
@@ -182,7 +196,7 @@ pub fn Board.merge(self, window: Window) -> Merged {
   (start, end) = @positions(window)
   var total = Merged.new()
   for at in start..end {
-    invariant total.ceiling == @slices[start..at].sum(slice => slice.others.ceiling)
+    invariant total.ceiling == @slices.items()[start..at].sum(slice => slice.others.ceiling)
     invariant every question: Text {
       0
           <= total.low(question)
@@ -229,10 +243,10 @@ pub fn Board.covers_earlier_window(self) -> Bool {
 }
 
 pub fn Board.counters_in_use(self) -> Int {
-  claim result == @slices.sum(slice => slice.pinned.size + slice.others.counters.size)
+  claim result == @slices.items().sum(slice => slice.pinned.size + slice.others.counters.size)
   claim result <= @settings.max_counters
 
-  @slices.sum(slice => slice.counters_in_use())
+  @slices.map(slice => slice.counters_in_use()).sum()
 }
 
 proof fn counts_add_up(views: [View], question: Str, from: Int, middle: Int, to: Int) {
@@ -244,14 +258,17 @@ proof fn counts_add_up(views: [View], question: Str, from: Int, middle: Int, to:
 proof fn ceilings_are_low(board: Board, window: Window) {
   spec start = board.first_slice_of(window) - board.first_slice
   spec end = start + board.settings.slices_per_window
-  claim 0 <= board.slices[start..end].sum(slice => slice.others.ceiling) <= board.most_doubt(window)
+  claim 0
+    <= board.slices.items()[start..end].sum(slice => slice.others.ceiling)
+    <= board.most_doubt(window)
 
   ceilings_add_up(board, start, end)
 }
 
 proof fn ceilings_add_up(board: Board, start: Int, end: Int) {
   require 0 <= start <= end <= board.slices.size
-  claim board.slices[start..end].sum(slice => slice.others.ceiling) * board.shared_counters()
+  claim board.slices.items()[start..end].sum(slice => slice.others.ceiling)
+      * board.shared_counters()
     <= total_in(board.views, board.first_slice + start, board.first_slice + end)
   decreases end
 
