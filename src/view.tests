@@ -112,6 +112,16 @@ test "the screen admits to old views, skipped lines, a new file and a failed rea
   expect screen.lines().has("1 b 1 ? too early")
 }
 
+test "the heading dates windows that are days long" {
+  settings = Settings { max_counters: 14, slice_length: 24h, slices_per_window: 7 }
+  var screen = Screen.with_settings(settings, "2027-01-03T18:03:20Z a\n", (80, 24))
+  screen.now = Moment.from_seconds(1_799_000_000)
+  expect screen.lines()[1..3] == [
+    "Recent 2026-12-28 00:00:00–2027-01-03 18:03:20,",
+    "earlier 2026-12-21 00:00:00–2026-12-28 00:00:00, UTC",
+  ]
+}
+
 test "a question can't send codes to the terminal" {
   var screen = Screen.new(4, "15 a\x1b[2Jb\n")
   expect screen.lines().has("1 a\u{fffd}[2Jb 1 ? too early")
