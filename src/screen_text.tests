@@ -1,4 +1,5 @@
 // Reads the text on the screen back into numbers, for tests. It uses nothing of the program's.
+import time
 
 pub data Ends { low: Int, high: Int }
 
@@ -57,4 +58,29 @@ pub fn panel(lines: [Text]) -> List<Text> {
     .filter(line => line.starts_with("╭") or line.starts_with("│"))
     .map(line => line.words().filter(word => word.is_ascii()).join(" "))
     .filter(text => not text.is_empty())
+}
+
+// Reads "2027-01-05 12:00:00", or else takes "12:00:00" for the last such time up to `latest`.
+fn moment_of(shown: Str, latest: Moment) -> Moment {
+  if time.parse("{shown.replace(" ", "T")}Z") is some(dated) { return dated }
+  same_day = time.parse("{time.date(latest)}T{shown}Z") else panic("{shown} isn't a time")
+  if same_day <= latest { same_day } else { same_day - 24h }
+}
+
+fn between(lines: [Text], before: Str, after: Str) -> Text {
+  rest = lines.join(" ").cut_text(before).1 else panic("the screen doesn't say {before}")
+  rest.cut_text(after).0
+}
+
+// The start and the end of the heading's earlier window, and then those of its recent one.
+pub fn window_ends(lines: [Text]) -> List<Moment> {
+  spans = [between(lines, "earlier ", ","), between(lines, "Recent ", ",")]
+  ends = spans.flat_map(span => span.split_text("–").map(end => "{end}"))
+  end_of_day = time.parse("{between(lines, "UTC ", " ")}T23:59:59Z")
+  latest = moment_of(ends[3], end_of_day else Moment.epoch())
+  ends.map(end => moment_of(end, latest))
+}
+
+pub fn replaced_at(lines: [Text], now: Moment) -> Moment {
+  moment_of(between(lines, "replaced at ", " UTC"), now)
 }

@@ -122,6 +122,39 @@ test "the heading dates windows that are days long" {
   ]
 }
 
+type Unit = second | hour | day
+type Span { count: Int, unit: Unit } where 1 <= count <= 48
+
+fn Span.seconds(self) -> Int {
+  @count * match @unit {
+    :second => 1
+    :hour => 3600
+    :day => 86_400
+  }
+}
+
+test "every time on the screen reads back as the moment that it stands for" (
+  slice: Span,
+  slices_per_window: SlicesPerWindow,
+  time_of_view: Span,
+  time_since_replaced: Span,
+) {
+  (length, latest) = (slice.seconds(), 1_728_000_000 + time_of_view.seconds() - 1)
+  settings = Settings { max_counters: 6, slice_length: 1s * length, slices_per_window }
+  var screen = Screen.with_settings(settings, "", (80, 24))
+  replaced = Moment.from_seconds(latest)
+  screen.now = replaced
+  io.save(path, "{latest} a\n")
+  _ = screen.lines()
+  screen.now += 1s * time_since_replaced.seconds()
+  lines = screen.lines()
+
+  split = (latest / length + 1 - slices_per_window) * length
+  expect screen_text.window_ends(lines).map(end => end.seconds())
+    == [split - slices_per_window * length, split, split, latest]
+  expect screen_text.replaced_at(lines, screen.now) == replaced
+}
+
 test "a question can't send codes to the terminal" {
   var screen = Screen.new(4, "15 a\x1b[2Jb\n")
   expect screen.lines().has("1 a\u{fffd}[2Jb 1 ? too early")
