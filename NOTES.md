@@ -21,7 +21,8 @@
 
 ## Other rules
 - Time comes from the file and not the clock, so an old log shows its last two windows. After ten
-  seconds with no newer view, the heading says how old the last one is. Times are shown in UTC.
+  seconds with no newer view, the heading says how old the last one is. Times are shown in UTC,
+  each with its date if they go back a day or more.
 - Slices are aligned to the start of 1970. The recent window includes the slice that's still
   filling, so it's a little shorter than the earlier one. That's why no question is called falling.
 - A view that's out of order counts in its own slice. If that's before both windows, it's skipped.

@@ -1,5 +1,4 @@
 // What the screen shows, and what each key does.
-import time
 import extra/term_ui as ui
 import extra/tui { Run, Style }
 import ./app { App }
@@ -41,7 +40,7 @@ pub fn show(edit app: App, now: Moment) {
     ui.spacer()
   }
 
-  footnotes(app)
+  footnotes(app, now)
   keys(edit app, now)
 }
 
@@ -83,10 +82,7 @@ fn heading(app: App, now: Moment) {
   })
 
   times = app.snapshot.times else return ui.label("")
-  split = words.clock(times.recent_start)
-  recent = "Recent {split}–{words.clock(times.latest_view)}"
-  earlier = "earlier {words.clock(times.earlier_start)}–{split}"
-  ui.label("{recent}, {earlier}, UTC {time.date(times.latest_view)}", style: dim)
+  for line in words.windows(times) { ui.label(line, style: dim) }
 }
 
 fn status(app: App, now: Moment) -> Run {
@@ -108,7 +104,7 @@ fn status(app: App, now: Moment) -> Run {
 }
 
 // What the table leaves out.
-fn footnotes(app: App) {
+fn footnotes(app: App, now: Moment) {
   ceiling = app.snapshot.chart.unlisted_ceiling
   if ceiling > 0 {
     ui.text(
@@ -118,13 +114,7 @@ fn footnotes(app: App) {
   }
 
   if words.skipped(app.snapshot.skipped) is some(message) { ui.text(message, style: warning) }
-  if app.feed.restarted is some(moment) {
-    ui.text(
-      "The file was replaced at {words.clock(moment)} UTC, so counting started again.",
-      style: dim,
-    )
-  }
-
+  if app.feed.restarted is some(moment) { ui.text(words.replaced(moment, now), style: dim) }
   if app.problem is some(problem) {
     ui.text("Can't read the file, still trying: {problem}", style: Style { color: :red })
   }

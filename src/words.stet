@@ -1,6 +1,7 @@
 // How counts, ranks, trends and times are written.
 import time
 import ./chart { Row, Trend }
+import ./feed { Times }
 import ./ranks { Rank }
 import ./summary { Range }
 import ./tally { Skipped }
@@ -42,7 +43,30 @@ pub fn trend_sentence(row: Row) -> Text {
   }
 }
 
-pub fn clock(moment: Moment) -> Text { time.format(moment)[11..19] }
+fn clock(moment: Moment) -> Text { time.format(moment)[11..19] }
+
+fn dated(moment: Moment) -> Text { "{time.date(moment)} {clock(moment)}" }
+
+// A time of day only says when something was if that's less than a day before.
+fn needs_date(moment: Moment, seen_from: Moment) -> Bool {
+  not 0 <= seen_from.seconds() - moment.seconds() < 24h.seconds()
+}
+
+// The heading's lines about the two windows.
+pub fn windows(times: Times) -> List<Text> {
+  Times { earlier_start: start, recent_start: split, latest_view: end } = times
+  if needs_date(start, end) {
+    return ["Recent {dated(split)}–{dated(end)},", "earlier {dated(start)}–{dated(split)}, UTC"]
+  }
+
+  recent = "Recent {clock(split)}–{clock(end)}"
+  ["{recent}, earlier {clock(start)}–{clock(split)}, UTC {time.date(end)}"]
+}
+
+pub fn replaced(moment: Moment, now: Moment) -> Text {
+  when = if needs_date(moment, now) { dated(moment) } else { clock(moment) }
+  "The file was replaced at {when} UTC, so counting started again."
+}
 
 // Rounds down to the largest unit that fits twice.
 pub fn age(length: Duration) -> Text {
