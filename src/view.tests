@@ -83,6 +83,12 @@ test "an empty file says what a line should be, and the first view has no trend 
   expect screen.lines().has("1 a 1 ? too early")
 }
 
+test "a file that begins at the very end of the earlier window has no trend" {
+  settings = Settings { max_counters: 2, slice_length: 1s, slices_per_window: 1 }
+  var screen = Screen.with_settings(settings, "10.999 a\n11.1 a\n11.5 a\n11.9 a\n", (80, 24))
+  expect screen.lines()[3] == "1 a 3 ? too early"
+}
+
 test "the selection stays with its question, except on the top row" {
   var screen = Screen.new(4, views(15, "one one one two two six"))
   _ = screen.lines()
