@@ -5,6 +5,16 @@ test "a time is in Unix seconds or RFC 3339" {
   expect parse("{time} /q/42") == PageView { time: noon, question: "/q/42" }
 }
 
+type Second = Int where 0 <= it <= 253_402_300_799  // RFC 3339 ends with the year 9999.
+type Digit = Int where 0 <= it <= 9
+
+test "a time means the same in Unix seconds as in RFC 3339" (second: Second, digits: List<Digit>) {
+  fraction = if digits.is_empty() { "" } else { "." + digits.map(digit => "{digit}").join("") }
+  whole = time.format(Moment.from_seconds(second))[..19]
+  in_rfc_3339 = parse("{whole}{fraction}Z a")?.time else panic("it's a valid time")
+  expect parse("{second}{fraction} a")?.time == in_rfc_3339
+}
+
 test "the question is the rest of the line, without the white space around it" {
   expect parse(" 1799323200\t Why is 0.1 + 0.2 ≠ 0.3? ")?.question == "Why is 0.1 + 0.2 ≠ 0.3?"
 }
