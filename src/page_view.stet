@@ -20,6 +20,7 @@ fn parse_time(text: Str) -> Moment? {
   digits = fraction else return moment
   if digits.is_empty() or not digits.bytes.all(digit => digit.is_digit()) { return none }
 
-  // Slices are whole seconds, so the fraction can't matter.
-  moment
+  // Anything finer than a microsecond is dropped, as it is in RFC 3339.
+  kept = digits.first_bytes(6)
+  moment + 1us * (Int(try kept.parse_digits(10)) * 10.pow(6 - kept.size))
 }

@@ -1,8 +1,9 @@
 const noon = Moment.from_seconds(1_799_323_200)
 
 test "a time is in Unix seconds or RFC 3339" {
-  time = each("1799323200", "1799323200.999", "2027-01-07T12:00:00Z", "2027-01-07T13:00:00+01:00")
+  time = each("1799323200", "1799323200.000", "2027-01-07T12:00:00Z", "2027-01-07T13:00:00+01:00")
   expect parse("{time} /q/42") == PageView { time: noon, question: "/q/42" }
+  expect parse("1799323200.999 /q/42")?.time == noon + 999ms
 }
 
 type Second = Int where 0 <= it <= 253_402_300_799  // RFC 3339 ends with the year 9999.
