@@ -179,6 +179,14 @@ test "p pins the selected question, which is then exact and on top, and p again 
   expect screen.lines() == before
 }
 
+test "p offers to unpin as soon as it's pressed, though the recount isn't over" {
+  var screen = Screen.new(3, views(15, "a"))
+  _ = screen.lines()
+  Fs.denied = ["views.log"]
+  screen.press("p")
+  expect screen.lines().any(line => line.starts_with("p unpin"))
+}
+
 test "a pin that has no counter is refused, with the reason" {
   var screen = Screen.new(2, views(15, "a a b"))
   _ = screen.lines()
