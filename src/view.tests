@@ -52,6 +52,11 @@ fn Screen.press(edit self, keys: Str) {
 
 fn Screen.selection(edit self) -> Text { ui.highlighted_text(@render()) }
 
+fn Screen.selected_question(edit self) -> Text? {
+  selection = @selection()
+  try selection.words().first_where(word => word.starts_with("q"))
+}
+
 fn views(second: Int, questions: Str) -> Text {
   questions.words().map(question => "{second} {question}\n").join("")
 }
@@ -185,6 +190,30 @@ test "p offers to unpin as soon as it's pressed, though the recount isn't over" 
   Fs.denied = ["views.log"]
   screen.press("p")
   expect screen.lines().any(line => line.starts_with("p unpin"))
+}
+
+type PinStep = press_p | press_down | stall | resume
+
+test "p always does what the screen offers" (steps: List<PinStep>) {
+  var screen = Screen.new(6, views(15, "qa qa qa qb qb qc")), pins = Set<Text>()
+  for step in steps {
+    offers_unpin = screen.lines().any(line => line.starts_with("p unpin"))
+    match step {
+      :press_p => {
+        question = screen.selected_question() else panic("no row is selected")
+        expect offers_unpin == pins.has(question)
+        if offers_unpin { _ = pins.swap_remove(question) } else { pins.add(question) }
+        screen.press("p")
+      }
+      :press_down => screen.press(down)
+      :stall => Fs.denied = ["views.log"]
+      :resume => Fs.denied = []
+    }
+  }
+
+  Fs.denied = []
+  pinned = screen_text.rows(screen.lines()).filter(row => row.is_pinned)
+  expect Set.of(pinned.map(row => row.question)) == pins
 }
 
 test "a pin that has no counter is refused, with the reason" {
@@ -324,11 +353,6 @@ fn Trial.view(edit self, lead: Int, question: Question, burst: Burst) {
   @model.add(now + lead, "q{question}", burst, now)
 }
 
-fn Trial.selected_question(edit self) -> Text? {
-  selection = @screen.selection()
-  try selection.words().first_where(word => word.starts_with("q"))
-}
-
 // Takes one step, checks the whole screen, and returns its rows.
 fn Trial.run(edit self, step: Step) -> List<screen_text.ShownRow> {
   match step {
@@ -338,7 +362,7 @@ fn Trial.run(edit self, step: Step) -> List<screen_text.ShownRow> {
     :press(:down) => @screen.press(down)
     :press(:up) => @screen.press("\x1b[A")
     :press(:pin) => {
-      if @selected_question() is some(question) { @model.toggle_pin(question) }
+      if @screen.selected_question() is some(question) { @model.toggle_pin(question) }
       @screen.press("p")
     }
     :press(:order) => {
@@ -352,7 +376,7 @@ fn Trial.run(edit self, step: Step) -> List<screen_text.ShownRow> {
   if @shows_all { @model.expect_shown(lines) } else { @expect_only_rising(lines) }
 
   if not rows.is_empty() {
-    question = @selected_question()
+    question = @screen.selected_question()
     selected = rows.first_where(row => row.question == question) else panic("no row is selected")
     expect screen_text.panel(lines) == plain_count.panel_for(selected)
   }
