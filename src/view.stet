@@ -45,7 +45,8 @@ pub fn show(edit app: App, now: Moment) {
 }
 
 fn keys(edit app: App, now: Moment) {
-  is_pinned = app.row(app.selected)?.is_pinned else false
+  // The row's own mark is out of date until the recount is over.
+  is_pinned = app.row(app.selected) is some(row) and app.feed.tally.board.pins.has(row.question)
   if ui.is_pressed(:char('p'), help: if is_pinned { "unpin" } else { "pin, to count exactly" }) {
     app.toggle_pin(now)
   }
