@@ -20,6 +20,12 @@ test "the question is the rest of the line, without the white space around it" {
   expect parse(" 1799323200\t Why is 0.1 + 0.2 ≠ 0.3? ")?.question == "Why is 0.1 + 0.2 ≠ 0.3?"
 }
 
+test "white space beyond ASCII isn't part of a question either" {
+  space = each("\u{a0}", "\u{2003}", "\u{3000}")
+  expect parse("12 {space}a{space}b{space}")?.question == "a{space}b"
+  expect parse("12 {space}") is none
+}
+
 test "a line needs a real time and a question" {
   line = each(
     "",
