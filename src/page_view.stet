@@ -1,5 +1,6 @@
 // One line of the file: a time, white space, and then the question that was viewed.
 import time
+import unicode
 
 pub data PageView { time: Moment, question: Str }
 
@@ -7,9 +8,11 @@ const byte_order_mark = "\u{feff}"
 const separators = ascii_set(" \t")
 
 pub fn parse(line: [u8]) -> PageView? {
-  text = (try line.utf8()).trim_prefix(byte_order_mark).trim()
+  text = (try line.utf8()).trim_prefix(byte_order_mark).trim_start()
   gap = try text.find_in(separators)
-  PageView { time: try parse_time(text[..gap]), question: text[gap..].trim_start() }
+  question = unicode.trim(text[gap..])
+  if question.is_empty() { return none }
+  PageView { time: try parse_time(text[..gap]), question }
 }
 
 // A time is in Unix seconds, which may have a fraction, or in RFC 3339.

@@ -48,7 +48,7 @@ test "a line that isn't UTF-8 is refused" { expect parse(concat(["12 q", [u8(0xf
 test "any bytes after a time are a question, unless they're blank or aren't UTF-8" (
   rest: List<u8>,
 ) {
-  is_question = rest.utf8() is some(text) and not text.trim().is_empty()
+  is_question = rest.utf8() is some(text) and text.char_list().any(char => not char.is_space())
   expect (parse(concat(["12 ", rest])) is not none) == is_question
   _ = parse(rest)  // This mustn't panic.
 }
