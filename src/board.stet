@@ -185,24 +185,17 @@ pub fn Board.positions(self, window: Window) -> (Size, Size) {
 
 // Adds up what the window's slices know.
 pub fn Board.merge(self, window: Window) -> Merged {
-  claim every question: Text {
-    0 <= result.low(question) <= @true_count(question, window) <= result.high(question)
-      and result.high(question) - result.low(question) <= result.ceiling
-  }
-
+  claim every question: Text { result.brackets(question, @true_count(question, window)) }
   claim 0 <= result.ceiling <= @most_doubt(window)
   claim every pin in @pins { result.has(pin) and result.low(pin) == result.high(pin) }
 
   (start, end) = @positions(window)
+  spec from = @first_slice + start
   var total = Merged.new()
   for at in start..end {
     invariant total.ceiling == @slices.items()[start..at].sum(slice => slice.others.ceiling)
     invariant every question: Text {
-      0
-          <= total.low(question)
-          <= count_in(@views, question, @first_slice + start, @first_slice + at)
-          <= total.high(question)
-        and total.high(question) - total.low(question) <= total.ceiling
+      total.brackets(question, count_in(@views, question, from, @first_slice + at))
     }
 
     invariant every pin in @pins {
@@ -210,17 +203,11 @@ pub fn Board.merge(self, window: Window) -> Merged {
     }
 
     prove every question: Text {
-      count_in(@views, question, @first_slice + start, @first_slice + at + 1)
-        == count_in(@views, question, @first_slice + start, @first_slice + at)
+      count_in(@views, question, from, @first_slice + at + 1)
+        == count_in(@views, question, from, @first_slice + at)
           + @slices[at].views.count_of(question)
     } by {
-      counts_add_up(
-        @views,
-        question,
-        @first_slice + start,
-        @first_slice + at,
-        @first_slice + at + 1,
-      )
+      counts_add_up(@views, question, from, @first_slice + at, @first_slice + at + 1)
     }
 
     total.add(@slices[at])

@@ -7,20 +7,25 @@ import ./time_slice { TimeSlice }
 
 // The highest count is kept as its distance from the ceiling, so a slice that has no counter for
 // the question leaves this as it is.
-data Counter { low: Int = 0, above_ceiling: Int = 0 }
+data Total { low: Int = 0, above_ceiling: Int = 0 }
 
 pub type Merged {
-  counters: Map<Text, Counter> = Map(),
+  totals: Map<Text, Total> = Map(),
   // The most views that a question with no counter in any of the slices can have had.
   pub readonly ceiling: Int = 0,
 }
 
-pub spec fn Merged.has(self, question: Str) -> Bool { @counters.has(question) }
+pub spec fn Merged.has(self, question: Str) -> Bool { @totals.has(question) }
 
-pub spec fn Merged.low(self, question: Str) -> Int { @counters.get(question)?.low else 0 }
+pub spec fn Merged.low(self, question: Str) -> Int { @totals.get(question)?.low else 0 }
 
 pub spec fn Merged.high(self, question: Str) -> Int {
-  @ceiling + (@counters.get(question)?.above_ceiling else 0)
+  @ceiling + (@totals.get(question)?.above_ceiling else 0)
+}
+
+// Whether the question's range holds `count`, and is no wider than the ceiling.
+pub spec fn Merged.brackets(self, question: Str, count: Int) -> Bool {
+  0 <= @low(question) <= count <= @high(question) <= @low(question) + @ceiling
 }
 
 pub fn Merged.new() -> Merged {
@@ -39,9 +44,9 @@ pub fn Merged.add(edit self, slice: TimeSlice) {
 
   for question in slice.questions() {
     in_slice = slice.range(question)
-    edit counter = @counters.get_or_insert(question, Counter {})
-    counter.low += in_slice.low
-    counter.above_ceiling += in_slice.high - slice.others.ceiling
+    edit total = @totals.get_or_insert(question, Total {})
+    total.low += in_slice.low
+    total.above_ceiling += in_slice.high - slice.others.ceiling
   }
 
   @ceiling += slice.others.ceiling
@@ -50,9 +55,9 @@ pub fn Merged.add(edit self, slice: TimeSlice) {
 pub fn Merged.range(self, question: Str) -> Range {
   claim result.low == @low(question) and result.high == @high(question)
 
-  counter = @counters.get(question) else Counter {}
-  Range { low: counter.low, high: @ceiling + counter.above_ceiling }
+  total = @totals.get(question) else Total {}
+  Range { low: total.low, high: @ceiling + total.above_ceiling }
 }
 
 // The questions that have a counter in any of the slices.
-pub fn Merged.questions(self) -> List<Text> { @counters.keys() }
+pub fn Merged.questions(self) -> List<Text> { @totals.keys() }
