@@ -7,8 +7,23 @@
   board reads its part of the file again. So the input has to be a file, and can't be a pipe.
 - **Should counts survive a log rotation?** Here they don't. A replaced file may repeat or drop
   views, and the board couldn't then promise its ranges, so it starts again from the new file.
+  With the defaults, nothing can then be called rising for ten minutes, and `r` lists no outage that
+  begins in them. The alternative is to trust the new file to carry on from the old.
 - **Is the limit on counters for each slice, or for the whole board?** Here it's for the whole
   board, pins included.
+- **Does a gap in the file mean that nobody came?** Here it does. So after logging was down, or if
+  the first line is a stray old one, every steady question is called rising, in red, until the gap
+  has left the earlier window. The alternative is "too early" while a slice has no views, which would
+  hide real rises on a quiet site.
+- **Should one view move the windows?** Here the latest does, if it's at most a minute ahead of the
+  clock. So with `--slice 1s`, a server whose clock is 45 seconds fast gets all the others' views
+  skipped as too old, and one wrong date does that to an old log. The screen counts those lines. The
+  alternative is an option for how far ahead a view may be, or windows that follow the clock.
+- **Can lines be edited after they're written?** Here they're taken not to be. After an edit in place
+  that's over 256 bytes back, the ranges are for the old text, with no warning, until a pin counts
+  the new. The alternative is to keep reading both windows' lines again, to check them.
+- **Does a long question have to be shown whole?** Here it's cut to the screen's width, even in the
+  panel, so two long addresses can look alike. The alternative is to wrap it in the panel.
 
 ## Rules that must always hold
 1. A question's true count is always within the range that I'm shown.
@@ -31,8 +46,10 @@
   brings it back once its time has come, nor drops a counted view after the clock is put back.
 - A line is also skipped if it has no valid time or no question, isn't UTF-8, or is over 64 KiB,
   which keeps memory fixed. The screen counts skipped lines by reason, and no count includes them.
+- Anything finer than a microsecond is dropped from a time.
 - Blank lines are ignored. A last line doesn't count until its line break arrives.
-- Two questions are the same only if their text is, apart from the white space around it.
+- Two questions are the same only if their text is, apart from the white space around it, which
+  includes no-break spaces.
 - The limit is shared equally among the slices of both windows, so it has to be at least twice
   `--window`. A pin takes one counter from each slice, and is refused if it would take the last.
 - Pins come first in the list. They outlast a replaced file, but not the program.

@@ -54,7 +54,8 @@ Each line of the file is a time, in RFC 3339 or Unix seconds, and then an id, a 
   has no more recent views than the stated most.
 - A question is called rising only if its lowest recent count beats its highest earlier one, and it
   has then gained at least the stated amount. One that's called "not rising" hasn't gained.
-- The board's counters, pins included, are within the limit after every view.
+- The board's counters, pins included, are within the limit after every view. The chart's sums of
+  them take memory too, and aren't counted.
 - A row's true place is within its rank.
 - Every pinned question has a row, and its counts are exact.
 - The list has each row once. After `r`, it has just the rising and the pinned ones.
@@ -87,10 +88,12 @@ again and says that the file was replaced.
 - **From the file to the views:** parsing a line, following the file, noticing a new one, going back
   to the right offset, and carrying on after a failed read. So are the counts of skipped lines.
 - **From the chart to the screen:** the options, the keys, the order of the rows, showing the latest
-  chart, and all text, bars and colors.
+  chart, the windows' times in the heading, and all other text, bars and colors.
+- **Speed:** test/many_slices.stet times a backlog, a pin and an update, with up to 100,000 slices.
 
 A generated test compares the rows, the panel's sentences, the heading's numbers and the footnotes
 with a plain count of every view, while pins change and the clock moves. test/large.stet checks
 every row of the built program, and the stated most for all other questions, on two million views.
 
-By hand, with the default settings, a file of 21 million views took 4.5 seconds and 6 MB of memory.
+By hand, with the default settings, a file of 20 million views took 2.4 seconds and 8 MB of memory.
+Each update takes time for every counter in use: with a million, a key can wait about a second.
