@@ -50,6 +50,11 @@ test "a backlog is read in steps, and a busy writer can't hold up the snapshot" 
   expect 1 <= percents.size <= 4 and percents.is_sorted() and feed.percent_read() is none
 }
 
+test "a backlog of more than one poll's bytes takes two polls" {
+  var feed = feed_of("100 a\n" + (" ".repeat(9000) + "\n").repeat(260) + "100 a\n")
+  expect feed.poll(now) is none and feed.next_snapshot().recent("a") == exactly(2)
+}
+
 test "a file that's replaced isn't counted on top of the old one" {
   var feed = feed_of("100 a\n100 a\n")
   _ = feed.next_snapshot()
@@ -152,9 +157,10 @@ test "pinning at any time gives what pinning from the start would have" (steps: 
   }
 
   // The first poll may only finish an old round.
-  for _ in 0..2 { _ = feed.poll(now) }
+  whole_file = io.open(path).size()
+  for _ in 0..2 { _ = feed.poll(now, max_bytes: whole_file) }
   var fresh = Feed.open(path, roomy, feed.tally.board.pins)
-  expect feed.snapshot() == fresh.next_snapshot()
+  expect fresh.poll(now, max_bytes: whole_file) == feed.snapshot()
 }
 
 type Tick = Int where -70 <= it <= 70
