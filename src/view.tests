@@ -25,6 +25,14 @@ fn Screen.new(counters_per_slice: Size, contents: Str, size: (Int, Int) = (80, 2
   Screen.with_settings(settings, contents, size)
 }
 
+// Each window is two slices of ten seconds, and every question has a counter.
+fn Screen.of_two_slices(contents: Str) -> Screen {
+  settings = Settings { max_counters: 10_000, slice_length: 10s, slices_per_window: 2 }
+  var screen = Screen.with_settings(settings, contents, (80, 24))
+  screen.now = Moment.from_seconds(2000)
+  screen
+}
+
 fn Screen.with_settings(settings: Settings, contents: Str, size: (Int, Int)) -> Screen {
   io.save(path, contents)
   var screen = Screen { app: App.new(Feed.open(path, settings)), session: ui.Session.new(size) }
@@ -49,6 +57,9 @@ fn Screen.press(edit self, keys: Str) {
   @session.send_keys(keys)
   _ = @render()
 }
+
+// Lets one poll happen, and returns the table's rows.
+fn Screen.rows(edit self) -> List<Text> { @lines()[3..3 + @app.row_count()] }
 
 fn Screen.selection(edit self) -> Text { ui.highlighted_text(@render()) }
 
@@ -92,6 +103,37 @@ test "a file that begins at the very end of the earlier window has no trend" {
   settings = Settings { max_counters: 2, slice_length: 1s, slices_per_window: 1 }
   var screen = Screen.with_settings(settings, "10.999 a\n11.1 a\n11.5 a\n11.9 a\n", (80, 24))
   expect screen.lines()[3] == "1 a 3 ? too early"
+}
+
+test "an empty slice in the earlier window is a gap, until a late view fills it" {
+  var screen = Screen.of_two_slices("1000 a\n1020 a\n1030 a\n")
+  is_pinned = each(false, true)
+  _ = screen.lines()
+  if is_pinned { screen.press("p") }
+  mark = if is_pinned { "◆ " } else { "" }
+  expect screen.rows() == ["{mark}1 a 2 1 gap"]
+  expect screen_text.panel(screen.lines()).join(" ")
+    == "a No trend: the file has no views for part of the earlier window. Rank 1, for certain."
+
+  screen.press("r")
+  append("1011 c\n")
+  expect screen.rows() == ["{mark}1 a 2 1 ▲ +1"]
+}
+
+test "a stray old first line leaves a gap, until the earlier window has filled" {
+  var screen = Screen.of_two_slices("5 x\n1020 a\n1030 a\n")
+  expect screen.rows() == ["1 a 2 0 gap"]
+  append("1040 a\n")
+  expect screen.rows() == ["1 a 2 1 gap"]
+  append("1050 a\n1051 a\n")
+  expect screen.rows() == ["1 a 3 2 ▲ +1"]
+}
+
+test "an empty slice in the recent window isn't a gap" {
+  var screen = Screen.of_two_slices("1000 a\n1010 a\n" + views(1030, "a a a"))
+  expect screen.rows() == ["1 a 3 2 ▲ +1"]
+  screen.press("p")
+  expect screen.rows() == ["◆ 1 a 3 2 ▲ +1"]
 }
 
 test "the selection stays with its question, except on the top row" {
