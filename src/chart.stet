@@ -93,6 +93,13 @@ pub fn Chart.of(board: Board) -> Chart {
 
   claim every row in result.rows { is_decisive(row, board) }
 
+  // Time for which the file has no views is never taken for a quiet spell to rise from.
+  claim if result.rows.any(row => row.trend is :rising(_)) {
+    every slice in board.first_slice_of(:earlier)..board.first_slice_of(:recent) {
+      any view in board.views { view.slice == slice }
+    }
+  }
+
   // A question that gained more than the doubt of both windows is never missed.
   claim every question: Text {
     if board.has_history()

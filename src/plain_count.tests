@@ -60,6 +60,15 @@ fn PlainCount.counts_from(self, start: Int) -> Map<Text, Int> {
   counts
 }
 
+fn PlainCount.has_gap(self) -> Bool {
+  filled = Set.of(@bursts.map(burst => burst.second / slice_seconds))
+  for slice in @earlier_start() / slice_seconds..@recent_start() / slice_seconds {
+    if not filled.has(slice) { return true }
+  }
+
+  false
+}
+
 // How wide a range may be in a window that has these counts.
 fn PlainCount.most_doubt(self, counts: Map<Text, Int>) -> Int {
   counts.values().sum() / @shared_counters()
@@ -99,7 +108,9 @@ fn PlainCount.expect_row(self, row: ShownRow) {
   shown_earlier = row.earlier else panic("{row.question} has no earlier count")
   expect_range(shown_earlier, earlier, if row.is_pinned { 0 } else { @most_doubt(earliers) })
   gain = row.recent.low - shown_earlier.high
-  if gain > 0 {
+  if @has_gap() {
+    expect row.trend == "gap"
+  } else if gain > 0 {
     expect row.trend == "▲ +{gain.with_commas()}" and recent - earlier >= gain
   } else if row.recent.high <= shown_earlier.low {
     expect row.trend == "not rising" and recent <= earlier
@@ -153,13 +164,16 @@ pub fn panel_for(row: ShownRow) -> List<Text> {
     "Too close to call: rank {row.rank.low} at best, {row.rank.high} at worst."
   }
 
-  [row.question, trend_sentence(row.recent, row.earlier), rank]
+  [row.question, trend_sentence(row), rank]
 }
 
-fn trend_sentence(now: Ends, earlier: Ends?) -> Text {
-  before =
-    earlier else return "No trend yet: the file doesn't go back to the start of the earlier window."
-  if now.low > before.high {
+fn trend_sentence(row: ShownRow) -> Text {
+  now = row.recent
+  before = row.earlier
+    else return "No trend yet: the file doesn't go back to the start of the earlier window."
+  if row.trend == "gap" {
+    "No trend: the file has no views for part of the earlier window."
+  } else if now.low > before.high {
     "Rising: at least {now.low.with_commas()} now, at most {before.high.with_commas()} before."
   } else if now.high <= before.low {
     "Not rising: at most {now.high.with_commas()} now, at least {before.low.with_commas()} before."

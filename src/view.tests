@@ -470,7 +470,7 @@ test "it does so on a long, busy run, which has every kind of trend and rank" {
   for step in [Step.view(0, 0, 1), :press(:pin)] { rows.append(trial.run(step)) }
   for _ in 0..500 { rows.append(trial.run(busy_step(edit rng))) }
 
-  for trend in ["▲", "not rising", "too early"] {
+  for trend in ["▲", "not rising", "too early", "gap"] {
     for is_pinned in [false, true] {
       expect rows.any(row => row.trend.starts_with(trend) and row.is_pinned == is_pinned)
     }
