@@ -11,10 +11,6 @@
   begins in them. The alternative is to trust the new file to carry on from the old.
 - **Is the limit on counters for each slice, or for the whole board?** Here it's for the whole
   board, pins included.
-- **Does a gap in the file mean that nobody came?** Here it does. So after logging was down, or if
-  the first line is a stray old one, every steady question is called rising, in red, until the gap
-  has left the earlier window. The alternative is "too early" while a slice has no views, which would
-  hide real rises on a quiet site.
 - **Should one view move the windows?** Here the latest does, if it's at most a minute ahead of the
   clock. So with `--slice 1s`, a server whose clock is 45 seconds fast gets all the others' views
   skipped as too old, and one wrong date does that to an old log. The screen counts those lines. The
@@ -33,6 +29,7 @@
 4. I'm never shown a rank as certain when it's too close to call.
 5. A question that I pinned is counted exactly.
 6. A busy question can't be missing from the board without my being told how busy it could be.
+7. No question is called rising against an earlier window that has an empty slice.
 
 ## Other rules
 - Time comes from the file and not the clock, so an old log shows its last two windows. After ten
@@ -40,6 +37,7 @@
   each with its date if they go back a day or more.
 - Slices are aligned to the start of 1970. The recent window includes the slice that's still
   filling, so it's a little shorter than the earlier one. That's why no question is called falling.
+- A skipped line doesn't fill a gap, and "too early" comes before `gap`.
 - A view that's out of order counts in its own slice. If that's before both windows, it's skipped.
 - A view that's dated more than a minute ahead of this computer's clock is skipped, since it would
   push every real view off the board. That's settled when its line is first read, so a pin neither

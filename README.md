@@ -45,8 +45,13 @@ Each line of the file is a time, in RFC 3339 or Unix seconds, and then an id, a 
   with no counter may be ahead. The last lines say how many views such a question could have.
 - **Trend** `▲ +40` means at least 40 more views than before. It's red if the count has surely
   doubled. `unclear` means that the ranges overlap, and `too early` that the file doesn't go back to
-  the start of the earlier window.
+  the start of the earlier window. Every trend is `gap` while a slice of the earlier window has no
+  view of any question, as after logging was down. A late view can fill it.
 - Bars are solid up to the lowest possible count, and dotted or shaded up to the highest.
+
+## Limits
+- A break in the log that empties no slice isn't noticed, so steady questions can rise after it.
+- A site that's quiet for a whole slice looks like a gap, so it needs a longer `--slice`.
 
 ## What's proved
 **The chart,** for any settings, any pins, and any views that are put on the board in any order:
@@ -54,6 +59,7 @@ Each line of the file is a time, in RFC 3339 or Unix seconds, and then an id, a 
   has no more recent views than the stated most.
 - A question is called rising only if its lowest recent count beats its highest earlier one, and it
   has then gained at least the stated amount. One that's called "not rising" hasn't gained.
+- No question is called rising while a slice of the earlier window has no views.
 - The board's counters, pins included, are within the limit after every view. The chart's sums of
   them take memory too, and aren't counted.
 - A row's true place is within its rank.
@@ -65,15 +71,16 @@ counters that one slice has left after the pins.
 - No range is wider than its window's doubt, and the stated most for a question with no row is at
   most the recent doubt.
 - A trend is "too early" exactly when the first view came after the start of the earlier window.
-  Otherwise it's "unclear" only if the ranges overlap, and a question that has gained more than both
-  windows' doubts together always has a row and is called rising.
+  Otherwise it's "gap" exactly when a slice of that window has no views. Failing both, it's "unclear"
+  only if the ranges overlap, and a question that has gained more than both windows' doubts together
+  always has a row and is called rising.
 - A rank allows just the places that the ranges do. It's certain for a row whose recent count is
   more than twice the doubt away from every other question's, and from zero.
 
 **Pins and the clock,** however the clock moves and whenever pins change, even during a recount:
 - A view is skipped as in the future exactly when it's over a minute ahead at its first reading.
-- After a recount, the board has the same windows, true counts and "too early" as it would have had
-  without one. No chart is made in the middle of a recount.
+- After a recount, the board has the same windows, true counts, gaps and "too early" as it would
+  have had without one. No chart is made in the middle of a recount.
 - A pin is refused only if it would take a slice's last shared counter, and changes no other pin.
 
 The first two of those assume that the lines arrive in the file's order, and that reading again from

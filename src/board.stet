@@ -36,6 +36,15 @@ pub fn Settings.slice_at(self, time: Moment) -> Int {
 
 pub type Window = earlier | recent
 
+// How much of the earlier window the views cover. Unless it's `whole`, a question could have had
+// any number of views that the file doesn't show.
+pub type Coverage =
+  // The first view came after the window began.
+  | too_early
+  // One of its slices has no view of any question.
+  | gap
+  | whole
+
 pub spec data View { time: Moment, slice: Int, question: Text }
 
 // An empty board stands before any time that a view can have.
@@ -113,6 +122,14 @@ pub spec fn Board.has_history(self) -> Bool {
   @views.first() is some(first)
     and first.time.micros() <= @first_slice * @settings.slice_length.micros()
 }
+
+pub spec fn Board.has_gap(self) -> Bool {
+  any slice in @first_slice_of(:earlier)..@first_slice_of(:recent) {
+    total_in(@views, slice, slice + 1) == 0
+  }
+}
+
+pub spec fn Board.can_judge_trends(self) -> Bool { @has_history() and not @has_gap() }
 
 pub fn Board.new(settings: Settings, pins: Set<Text> = Set()) -> Board {
   require pins.size <= settings.max_pins()
@@ -222,11 +239,17 @@ pub fn Board.window_start(self, window: Window) -> Moment {
   Moment.epoch() + @settings.slice_length * (@first_slice + @positions(window).0)
 }
 
-// Whether the views go back far enough for the earlier counts to be complete.
-pub fn Board.covers_earlier_window(self) -> Bool {
-  claim result == @has_history()
+pub fn Board.coverage(self) -> Coverage {
+  claim (result is :too_early) == not @has_history()
+  claim (result is :whole) == @can_judge_trends()
 
-  @start is some(start) and start.micros().ceil_div(@settings.slice_length.micros()) <= @first_slice
+  start = @start else return :too_early
+  if start.micros().ceil_div(@settings.slice_length.micros()) > @first_slice { return :too_early }
+  for at in 0..@settings.slices_per_window {
+    if @slices[at].is_empty { return :gap }
+  }
+
+  :whole
 }
 
 pub fn Board.counters_in_use(self) -> Int {

@@ -1,5 +1,5 @@
 // What the board can say for sure at one moment: each question's counts, its rank and its trend.
-import ./board { Board }
+import ./board { Board, Coverage }
 import ./ranks { Rank }
 import ./summary { Range }
 
@@ -10,6 +10,8 @@ pub type Trend =
   | too_close
   // The file began after the earlier window did, so the earlier count could be anything.
   | too_early
+  // The file has no views for part of the earlier window, so the earlier count may be too low.
+  | gap
 
 pub data Row {
   question: Text,
@@ -27,17 +29,15 @@ pub data Chart {
   unlisted_ceiling: Int = 0,
 }
 
-pub fn trend_of(recent: Range, earlier: Range, has_history: Bool) -> Trend {
-  claim (result is :rising(_)) == (has_history and recent.low > earlier.high)
+pub fn trend_of(recent: Range, earlier: Range, coverage: Coverage) -> Trend {
+  claim (result is :rising(_)) == (coverage is :whole and recent.low > earlier.high)
 
-  if not has_history {
-    :too_early
-  } else if recent.low > earlier.high {
-    :rising(recent.low - earlier.high)
-  } else if recent.high <= earlier.low {
-    :not_rising
-  } else {
-    :too_close
+  match coverage {
+    :too_early => :too_early
+    :gap => :gap
+    :whole if recent.low > earlier.high => :rising(recent.low - earlier.high)
+    :whole if recent.high <= earlier.low => :not_rising
+    :whole => :too_close
   }
 }
 
@@ -47,7 +47,7 @@ pub spec fn is_truthful(row: Row, board: Board) -> Bool {
   row.recent.includes(recent) and row.earlier.includes(earlier) and match row.trend {
     :rising(gain) => row.recent.low > row.earlier.high and recent - earlier >= gain >= 1
     :not_rising => recent <= earlier
-    :too_close | :too_early => true
+    :too_close | :too_early | :gap => true
   }
 }
 
@@ -56,9 +56,10 @@ pub spec fn is_decisive(row: Row, board: Board) -> Bool {
   gain = row.recent.low - row.earlier.high
   match row.trend {
     :too_early => not board.has_history()
-    :rising(least) => board.has_history() and least == gain
-    :not_rising => board.has_history() and row.recent.high <= row.earlier.low
-    :too_close => board.has_history() and gain <= 0 and row.recent.high > row.earlier.low
+    :gap => board.has_history() and board.has_gap()
+    :rising(least) => board.can_judge_trends() and least == gain
+    :not_rising => board.can_judge_trends() and row.recent.high <= row.earlier.low
+    :too_close => board.can_judge_trends() and gain <= 0 and row.recent.high > row.earlier.low
   }
 }
 
@@ -102,7 +103,7 @@ pub fn Chart.of(board: Board) -> Chart {
 
   // A question that gained more than the doubt of both windows is never missed.
   claim every question: Text {
-    if board.has_history()
+    if board.can_judge_trends()
         and board.true_count(question, :recent) - board.true_count(question, :earlier)
           > board.most_doubt(:recent) + board.most_doubt(:earlier) {
       any row in result.rows { row.question == question and row.trend is :rising(_) }
@@ -148,7 +149,7 @@ pub fn Chart.of(board: Board) -> Chart {
   places = ranks.of(ranges, unlisted_ceiling)
   proof ranks.ranks_allow_the_truth(ranges, unlisted_ceiling, places, counts)
 
-  has_history = board.covers_earlier_window()
+  coverage = board.coverage()
   rows = List.filled_by(questions.size, at => {
     earlier = earlier_window.range(questions[at])
     Row {
@@ -156,7 +157,7 @@ pub fn Chart.of(board: Board) -> Chart {
       is_pinned: board.pins.has(questions[at]),
       recent: ranges[at],
       earlier,
-      trend: trend_of(ranges[at], earlier, has_history),
+      trend: trend_of(ranges[at], earlier, coverage),
       rank: places[at],
     }
   })

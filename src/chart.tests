@@ -22,11 +22,11 @@ fn Chart.row(self, question: Str) -> Row {
 }
 
 test "a question rises only when its whole range is above the earlier one" {
-  expect trend_of(between(11, 20), between(5, 10), true) == :rising(1)
-  expect trend_of(between(10, 20), between(5, 10), true) == :too_close
-  expect trend_of(between(3, 6), between(5, 10), true) == :too_close
-  expect trend_of(between(3, 5), between(5, 10), true) == :not_rising
-  expect trend_of(between(7, 7), between(7, 7), true) == :not_rising
+  expect trend_of(between(11, 20), between(5, 10), :whole) == :rising(1)
+  expect trend_of(between(10, 20), between(5, 10), :whole) == :too_close
+  expect trend_of(between(3, 6), between(5, 10), :whole) == :too_close
+  expect trend_of(between(3, 5), between(5, 10), :whole) == :not_rising
+  expect trend_of(between(7, 7), between(7, 7), :whole) == :not_rising
 }
 
 test "a question that may have been busy before isn't called rising" {

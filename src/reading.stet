@@ -1,6 +1,6 @@
 // A record of every view in the file, as it was when its line was first read. It exists only in
 // proofs, where it says what a recount has to put back.
-import ./board { Board, View, Window, count_in }
+import ./board { Board, View, Window, count_in, total_in }
 
 // A view that was ahead of the clock isn't counted.
 pub spec data Entry { offset: Int, view: View, is_counted: Bool }
@@ -44,7 +44,8 @@ pub spec fn Reading.after(self, entry: Entry) -> Reading {
   }
 }
 
-// Whether a board has the windows and the true counts that all the counted views would give it.
+// Whether a board has the windows, the true counts and the gaps that all the counted views would
+// give it.
 pub spec fn Reading.is_on(self, board: Board) -> Bool {
   views = counted_views(@entries)
   (every question: Text {
@@ -57,6 +58,9 @@ pub spec fn Reading.is_on(self, board: Board) -> Bool {
       )
     }
   })
+    and (every slice in board.first_slice..board.first_slice + board.slices.size {
+      total_in(board.views, slice, slice + 1) == total_in(views, slice, slice + 1)
+    })
     and (every view in views { view.slice < board.first_slice + board.slices.size })
     and (views.is_empty()
       or any view in views { view.slice == board.first_slice + board.slices.size - 1 })

@@ -5,6 +5,7 @@ import ./summary { Range, Summary }
 pub type TimeSlice {
   pub readonly pinned: Map<Text, Int>,
   pub readonly others: Summary,
+  pub readonly is_empty: Bool = true,
   // Every view that was added. It exists only in proofs, where it defines the true counts.
   pub readonly views: ProofOnly<List<Text>> = proof_only([]),
 }
@@ -12,6 +13,7 @@ pub type TimeSlice {
     @views.count_of(question) == (@pinned.get(question) else @others.views.count_of(question))
   }
   claim @others.views.size <= @views.size
+  claim @is_empty == @views.is_empty()
 
 pub spec fn TimeSlice.is_for(self, capacity: Int, pins: Set<Text>) -> Bool {
   @pinned.size == pins.size
@@ -33,6 +35,7 @@ pub fn TimeSlice.add(edit self, question: Str) {
   claim every pin: Text { @pinned.has(pin) == (old @pinned).has(pin) }
 
   if edit @pinned.get(question) is some(count) { count += 1 } else { @others.add(question) }
+  @is_empty = false
   @views = proof_only(@views + [question])
 }
 

@@ -470,6 +470,11 @@ test "it does so on a long, busy run, which has every kind of trend and rank" {
   for step in [Step.view(0, 0, 1), :press(:pin)] { rows.append(trial.run(step)) }
   for _ in 0..500 { rows.append(trial.run(busy_step(edit rng))) }
 
+  // Such a run seldom leaves a slice empty, so it ends with an outage.
+  if not trial.shows_all { _ = trial.run(:press(:order)) }
+  for _ in 0..2 { _ = trial.run(:wait(39)) }
+  for question in 0..6 { rows.append(trial.run(:view(0, question, 1))) }
+
   for trend in ["▲", "not rising", "too early", "gap"] {
     for is_pinned in [false, true] {
       expect rows.any(row => row.trend.starts_with(trend) and row.is_pinned == is_pinned)

@@ -23,6 +23,7 @@ pub fn trend(change: Trend) -> Text {
     :not_rising => "not rising"
     :too_close => "unclear"
     :too_early => "too early"
+    :gap => "gap"
   }
 }
 
@@ -40,6 +41,7 @@ pub fn trend_sentence(row: Row) -> Text {
     :not_rising => "Not rising: at most {recent.high.with_commas()} now, at least {earlier.low.with_commas()} before."
     :too_close => "Its two ranges overlap. Pin it to settle the trend."
     :too_early => "No trend yet: the file doesn't go back to the start of the earlier window."
+    :gap => "No trend: the file has no views for part of the earlier window."
   }
 }
 
