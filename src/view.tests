@@ -286,6 +286,16 @@ test "the list of rising questions may be empty" {
   expect screen.lines().has("No question is surely rising.")
 }
 
+test "r gives no all-clear when no trend can be judged" {
+  (contents, sentence) = each(
+    ("1032 b\n1033 b\n", "Too early to tell what's rising."),
+    ("1000 a\n1020 a\n1030 a\n", "Can't tell what's rising: the earlier window has a gap."),
+  )
+  var screen = Screen.of_two_slices(contents)
+  screen.press("r")
+  expect screen.lines()[2..5] == ["", sentence, ""]
+}
+
 test "bars share one scale, and give way to the question on a narrow screen" {
   var screen = Screen.new(2, views(15, "a a a a a a a a b b c c"), size: (100, 24))
   _ = screen.lines()
