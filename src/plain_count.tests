@@ -60,6 +60,8 @@ fn PlainCount.counts_from(self, start: Int) -> Map<Text, Int> {
   counts
 }
 
+fn PlainCount.is_too_early(self) -> Bool { @bursts[0].second > @earlier_start() }
+
 fn PlainCount.has_gap(self) -> Bool {
   filled = Set.of(@bursts.map(burst => burst.second / slice_seconds))
   for slice in @earlier_start() / slice_seconds..@recent_start() / slice_seconds {
@@ -100,7 +102,7 @@ fn PlainCount.expect_row(self, row: ShownRow) {
   expect row.rank.holds(1 + recents.count((_, other) => other > recent))
   expect_range(row.recent, recent, if row.is_pinned { 0 } else { @most_doubt(recents) })
 
-  if @bursts[0].second > @earlier_start() {
+  if @is_too_early() {
     expect row.trend == "too early" and row.earlier is none
     return
   }
@@ -151,6 +153,19 @@ fn PlainCount.expect_skipped(self, lines: [Text]) {
     } else {
       shown.contains(" {count.with_commas()} {reason}")
     }
+  }
+}
+
+// What the screen has to say in place of a rising list that has no rows.
+pub fn PlainCount.empty_list_sentence(self) -> Str {
+  if @bursts.is_empty() {
+    "No views yet. Each line of the file should be like this:"
+  } else if @is_too_early() {
+    "Too early to tell what's rising."
+  } else if @has_gap() {
+    "Can't tell what's rising: the earlier window has a gap."
+  } else {
+    "No question is surely rising."
   }
 }
 

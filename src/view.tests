@@ -427,7 +427,9 @@ fn Trial.run(edit self, step: Step) -> List<screen_text.ShownRow> {
   rows = screen_text.rows(lines)
   if @shows_all { @model.expect_shown(lines) } else { @expect_only_rising(lines) }
 
-  if not rows.is_empty() {
+  if rows.is_empty() {
+    expect lines[3] == @model.empty_list_sentence()
+  } else {
     question = @screen.selected_question()
     selected = rows.first_where(row => row.question == question) else panic("no row is selected")
     expect screen_text.panel(lines) == plain_count.panel_for(selected)
