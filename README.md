@@ -47,6 +47,8 @@ Each line of the file is a time, in RFC 3339 or Unix seconds, and then an id, a 
   doubled. `unclear` means that the ranges overlap, and `too early` that the file doesn't go back to
   the start of the earlier window. Every trend is `gap` while a slice of the earlier window has no
   view of any question, as after logging was down. A late view can fill it.
+- If `r` lists nothing, it says whether that's because no question is surely rising, or because it's
+  too early or there's a gap.
 - Bars are solid up to the lowest possible count, and dotted or shaded up to the highest.
 
 ## Limits

@@ -27,6 +27,7 @@ pub data Chart {
   rows: List<Row> = [],
   // The most recent views that a question with no row can have had.
   unlisted_ceiling: Int = 0,
+  coverage: Coverage = :too_early,
 }
 
 pub fn trend_of(recent: Range, earlier: Range, coverage: Coverage) -> Trend {
@@ -93,6 +94,7 @@ pub fn Chart.of(board: Board) -> Chart {
   claim 0 <= result.unlisted_ceiling <= board.most_doubt(:recent)
 
   claim every row in result.rows { is_decisive(row, board) }
+  claim result.coverage == board.coverage()
 
   // Time for which the file has no views is never taken for a quiet spell to rise from.
   claim if result.rows.any(row => row.trend is :rising(_)) {
@@ -177,7 +179,7 @@ pub fn Chart.of(board: Board) -> Chart {
     ranks.apart_is_certain(ranges, unlisted_ceiling, places[at], at)
   }
 
-  Chart { rows, unlisted_ceiling }
+  Chart { rows, unlisted_ceiling, coverage }
 }
 
 pub spec fn true_counts(board: Board, rows: [Row]) -> [Int] {

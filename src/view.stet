@@ -30,7 +30,7 @@ pub fn show(edit app: App, now: Moment) {
       if height >= min_rows_for_details { details.show(app, width) }
     })
   } else if app.snapshot.times is not none {
-    ui.text("\nNo question is surely rising.", align: :center)
+    ui.text("\n{words.none_rising(app.snapshot.chart.coverage)}", align: :center)
     ui.spacer()
   } else if has_backlog {
     ui.spacer()

@@ -1,5 +1,6 @@
 // How counts, ranks, trends and times are written.
 import time
+import ./board { Coverage }
 import ./chart { Row, Trend }
 import ./feed { Times }
 import ./ranks { Rank }
@@ -43,6 +44,13 @@ pub fn trend_sentence(row: Row) -> Text {
     :too_early => "No trend yet: the file doesn't go back to the start of the earlier window."
     :gap => "No trend: the file has no views for part of the earlier window."
   }
+}
+
+// What it means that the rising list is empty.
+pub table none_rising(coverage: Coverage) -> Str {
+  :too_early => "Too early to tell what's rising."
+  :gap       => "Can't tell what's rising: the earlier window has a gap."
+  :whole     => "No question is surely rising."
 }
 
 fn clock(moment: Moment) -> Text { time.format(moment)[11..19] }
