@@ -60,6 +60,16 @@ pub fn panel(lines: [Text]) -> List<Text> {
     .filter(text => not text.is_empty())
 }
 
+// The lines of the panel that aren't its history or its sentences: its title, and any above them.
+// `frame` has to be wide enough for the sentences to fit beside the four lines of the history.
+pub fn panel_question(frame: Str) -> List<Text> {
+  lines = frame.lines().filter(line => line.starts_with("╭") or line.starts_with("│"))
+  lines[..lines.size - 4]
+    .map(line => line.trim_prefix("╭").trim_prefix("│").trim_suffix("╮").trim_suffix("│"))
+    .map(line => copy line.replace("─", "").trim())
+    .filter(line => not line.is_empty())
+}
+
 // Reads "2027-01-05 12:00:00", or else takes "12:00:00" for the last such time up to `latest`.
 fn moment_of(shown: Str, latest: Moment) -> Moment {
   if time.parse("{shown.replace(" ", "T")}Z") is some(dated) { return dated }

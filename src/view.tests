@@ -319,6 +319,29 @@ test "the panel explains the selected question, if there's room for it" {
   expect not screen.lines().any(line => line.contains("Too close to call"))
 }
 
+fn Screen.panel_question(edit self) -> List<Text> {
+  _ = @lines()
+  screen_text.panel_question(@render().text())
+}
+
+test "the panel shows a long question whole, and both ends of a very long one" {
+  address =
+    "/questions/tagged/python/how-do-i-fix-modulenotfounderror-after-an-upgrade-no-module-named-"
+  var screen =
+    Screen.of_two_slices(views(1000, "{address}numpy {address}yaml START{"x".repeat(60_000)}END"))
+  rows = screen.rows()
+  expect rows.size == 3 and rows.all(row => row.ends_with("… 1 ? too early"))
+
+  for module_name in ["numpy", "yaml"] {
+    expect screen.panel_question().join("") == address + module_name and screen.rows() == rows
+    screen.press(down)
+  }
+
+  lines = screen.panel_question()
+  expect lines.size == 4 and lines.join("").replace("x", "") == "START…END"
+  expect screen.rows() == rows
+}
+
 // The text of the table's rows that's drawn in this color.
 fn Screen.colored_in_table(edit self, color: tui.Color) -> List<Text> {
   _ = @lines()
