@@ -342,6 +342,52 @@ test "the panel shows a long question whole, and both ends of a very long one" {
   expect screen.rows() == rows
 }
 
+table Letter | sample: Str {
+  plain      | "x"
+  wide       | "世"
+  accented   | "e\u{301}"
+  emoji      | "👩\u{200d}💻"
+  flag       | "🇳🇴"
+  spaced     | "a b"
+}
+
+type Repeats = Int where 1 <= it <= 200
+type Runs = List<(Letter, Repeats)> where it.size <= 8  // A line over 64 KiB would be skipped.
+type ScreenWidth = Int where 76 <= it <= 120
+
+test "the panel shows all of a question that four lines can hold, and else all that they can" (
+  runs: Runs,
+  width: ScreenWidth,
+) {
+  question = "<" + runs.map(((letter, repeats)) => letter.sample.repeat(repeats)).join("|") + ">"
+  var screen = Screen.new(2, "15 {question}\n", size: (width, 24))
+  lines = screen.panel_question()
+  expect lines.size <= 4
+
+  // A space can't be seen at the end of a line.
+  (shown, whole) = (lines.join("").replace(" ", ""), question.replace(" ", ""))
+  (start, some(end)) = shown.cut_text("…") else {
+    expect shown == whole
+    return
+  }
+
+  expect whole.starts_with(start) and whole.ends_with(end) and start.size + end.size < whole.size
+  expect lines.size == 4 and start.starts_with("<") and end.ends_with(">")
+
+  // The border and the padding take four columns. A line may lose one to a wide letter, or one at
+  // each end to a space.
+  expect tui.display_width(question) > 4 * (width - 5)
+  expect lines.all(line => tui.display_width(line) >= width - 7)
+}
+
+test "a question loses nothing until it's one letter too long for four lines" {
+  size = each(76, 77, 304, 305)
+  var screen = Screen.new(2, views(15, "x".repeat(size)))
+  lines = screen.panel_question()
+  expect lines.size == min(size.ceil_div(76), 4)
+  expect lines.join("").count("x") == if size == 305 { 303 } else { size }
+}
+
 // The text of the table's rows that's drawn in this color.
 fn Screen.colored_in_table(edit self, color: tui.Color) -> List<Text> {
   _ = @lines()
