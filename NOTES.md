@@ -18,8 +18,6 @@
 - **Can lines be edited after they're written?** Here they're taken not to be. After an edit in place
   that's over 256 bytes back, the ranges are for the old text, with no warning, until a pin counts
   the new. The alternative is to keep reading both windows' lines again, to check them.
-- **Does a long question have to be shown whole?** Here it's cut to the screen's width, even in the
-  panel, so two long addresses can look alike. The alternative is to wrap it in the panel.
 
 ## Rules that must always hold
 1. A question's true count is always within the range that I'm shown.
@@ -53,6 +51,8 @@
 - Pins come first in the list. They outlast a replaced file, but not the program.
 - Rows are ordered by their lowest recent count. Questions that tie share a rank.
 - The selection stays with its question as rows move, except on the top row.
+- A question is the panel's title if it fits there. Otherwise it's wrapped inside, at any letter. One
+  that's too long for four lines keeps two from its start and two from its end.
 - While a backlog is read, or the views are counted again for a pin, the last chart stays on show.
 - The file counts as replaced if another takes its name, or if the last 256 bytes that were read are
   gone or changed, even during a recount. An edit further back is only noticed if it keeps a recount

@@ -35,7 +35,7 @@ Each line of the file is a time, in RFC 3339 or Unix seconds, and then an id, a 
 
 | Key | Action |
 |-|-|
-| ↑ ↓ PgUp PgDn Home End | Select a question, to see its history in the panel |
+| ↑ ↓ PgUp PgDn Home End | Select a question, to see it and its history in the panel. One that takes over four lines loses its middle (…) |
 | p | Pin or unpin it. A pinned question (◆) is counted exactly, for the past too |
 | r | List only the rising and pinned questions, biggest gain first, or list all again |
 | q | Quit |

@@ -1,22 +1,58 @@
 // A panel about the selected question: its views in each slice, and its rank and trend in words.
 import printf
+import unicode
 import extra/term_ui as ui
 import extra/tui { Frame, Style }
 import ./app { App }
+import ./chart { Row }
 import ./summary { Range }
 import ./words
 
 const history_height = 4
+
+// The panel's border and padding take these columns, both from its title and from its contents.
+const border_width = 4
+
 const eighths = [" ", "▁", "▂", "▃", "▄", "▅", "▆", "▇", "█"]
 
 pub fn show(app: App, width: Size) {
   row = app.row(app.selected) else return
 
+  // The question is the panel's title if it fits there.
+  question = printf.replace_control_chars(row.question)
+  room = width - border_width
+  is_long = unicode.display_width(question) > room
+  ui.panel(if is_long { "" } else { question }, padding: (1, 0), () => {
+    if is_long {
+      for line in wrap(question, room) { ui.label(line) }
+    }
+
+    history_and_sentences(app, row, width)
+  })
+}
+
+// Returns up to four lines. They break at any letter, and not between words, so that as much as
+// possible fits. If it still doesn't, the last two are filled from the question's end.
+fn wrap(question: Str, width: Int) -> List<Text> {
+  var lines = List<Text>(), rest = question
+  while not rest.is_empty() and lines.size < 4 {
+    line = unicode.truncate(rest, width, ellipsis: "")
+    rest = rest[line.size..]
+    lines.push(line)
+  }
+
+  if rest.is_empty() { return lines }
+
+  last = unicode.truncate_start(question, width, ellipsis: "")
+  lines[..2] + [unicode.truncate_start(question[..question.size - last.size], width), last]
+}
+
+fn history_and_sentences(app: App, row: Row, width: Size) {
   // The history gets up to a third of the width, in as many whole columns for each slice as fit.
   slice_count = app.feed.tally.board.settings.slice_count()
   room = width / 3
   history_width = if room < slice_count { room } else { room - room % slice_count }
-  ui.panel(printf.replace_control_chars(row.question), padding: (1, 0), () => ui.row(gap: 2, () => {
+  ui.row(gap: 2, () => {
     ui.canvas(width: :fixed(history_width), height: :fixed(history_height), (edit frame) => {
       if app.feed.history(row.question) is some(slices) { draw_history(edit frame, slices) }
     })
@@ -25,7 +61,7 @@ pub fn show(app: App, width: Size) {
       ui.text(words.trend_sentence(row))
       ui.text(words.rank_sentence(row.rank))
     })
-  }))
+  })
 }
 
 // The earlier window's slices are dim. If there isn't a column for each slice, the oldest are left

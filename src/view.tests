@@ -576,6 +576,12 @@ test "a screen of any size can be drawn" {
   expect screen.session.has_quit()
 }
 
+test "a long question can be drawn on a screen of any width" {
+  question = each("世", "x").repeat(each(1, 3, 500))
+  var screen = Screen.new(1, views(15, question), size: (each(0..12), 60))
+  expect screen.lines().size <= 60
+}
+
 // Cut short, "1,500–3,800" could pass for an exact 1,500.
 test "a small screen marks a number that's cut off, and has no row without the footnote" {
   contents = "0 x\n" + "15 a\n".repeat(2300) + "15 b\n".repeat(1500)
