@@ -1,23 +1,7 @@
 # Notes
 
 ## Open questions
-- **What does a line of the file look like?** The spec doesn't say. Here it's a time and then a
-  question, so a web server's own log has to be converted first.
-- **Does a pin count exactly from now on, or for the past too?** Here it's for the past too: the
-  board reads its part of the file again. So the input has to be a file, and can't be a pipe.
-- **Should counts survive a log rotation?** Here they don't. A replaced file may repeat or drop
-  views, and the board couldn't then promise its ranges, so it starts again from the new file.
-  With the defaults, nothing can then be called rising for ten minutes, and `r` lists no outage that
-  begins in them. The alternative is to trust the new file to carry on from the old.
-- **Is the limit on counters for each slice, or for the whole board?** Here it's for the whole
-  board, pins included.
-- **Should one view move the windows?** Here the latest does, if it's at most a minute ahead of the
-  clock. So with `--slice 1s`, a server whose clock is 45 seconds fast gets all the others' views
-  skipped as too old, and one wrong date does that to an old log. The screen counts those lines. The
-  alternative is an option for how far ahead a view may be, or windows that follow the clock.
-- **Can lines be edited after they're written?** Here they're taken not to be. After an edit in place
-  that's over 256 bytes back, the ranges are for the old text, with no warning, until a pin counts
-  the new. The alternative is to keep reading both windows' lines again, to check them.
+None.
 
 ## Rules that must always hold
 1. A question's true count is always within the range that I'm shown.
@@ -28,6 +12,8 @@
 5. A question that I pinned is counted exactly.
 6. A busy question can't be missing from the board without my being told how busy it could be.
 7. No question is called rising against an earlier window that has an empty slice.
+8. With `--rotated`, my counts, ranks and trends are those that one unbroken file of the same lines
+   would give, whenever I pin.
 
 ## Other rules
 - Time comes from the file and not the clock, so an old log shows its last two windows. After ten
@@ -46,6 +32,7 @@
 - Blank lines are ignored. A last line doesn't count until its line break arrives.
 - Two questions are the same only if their text is, apart from the white space around it, which
   includes no-break spaces.
+- A pin counts the past by reading the file again, so the input can't be a pipe.
 - The limit is shared equally among the slices of both windows, so it has to be at least twice
   `--window`. A pin takes one counter from each slice, and is refused if it would take the last.
 - Pins come first in the list. They outlast a replaced file, but not the program.
@@ -54,8 +41,14 @@
 - A question is the panel's title if it fits there. Otherwise it's wrapped inside, at any letter. One
   that's too long for four lines keeps two from its start and two from its end.
 - While a backlog is read, or the views are counted again for a pin, the last chart stays on show.
-- The file counts as replaced if another takes its name, or if the last 256 bytes that were read are
-  gone or changed, even during a recount. An edit further back is only noticed if it keeps a recount
-  from getting back to the last view.
+- The file counts as replaced if another takes its name, without `--rotated`, or if the last 256
+  bytes that were read are gone or changed, even during a recount. An edit further back is only
+  noticed if it keeps a recount from getting back to the last view.
+- With `--rotated`, an old file ends where it did when a newer one was first seen to have a whole
+  line. An unfinished last line there is skipped as not TIME QUESTION, and what's added never counts.
+- An old file that's cut short or rewritten only counts as replaced when a pin needs it. It's let go
+  once no view in it, or in a file before it, is in the windows.
+- An old file that's still open and gets the name back counts as a replacement, since it would surely
+  repeat its views.
 - If the file can't be opened at the start, the exit code is 1. If a later read fails, the screen
   says so, and it's tried again.

@@ -54,6 +54,11 @@ Each line of the file is a time, in RFC 3339 or Unix seconds, and then an id, a 
 ## Limits
 - A break in the log that empties no slice isn't noticed, so steady questions can rise after it.
 - A site that's quiet for a whole slice looks like a gap, so it needs a longer `--slice`.
+- The latest view moves the windows, if it's at most a minute ahead of the clock. So with short
+  slices, one server whose clock is fast can get all the others' views skipped as too old, and one
+  wrong date does that to an old log. The screen counts those lines.
+- Lines are taken never to be edited. After an edit in place that's over 256 bytes back, the ranges
+  are for the old text, with no warning, until a pin counts the new.
 
 ## What's proved
 **The chart,** for any settings, any pins, and any views that are put on the board in any order:
