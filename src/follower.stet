@@ -22,6 +22,8 @@ pub type Follower {
   // The same, for the furthest that it had read before a rewind.
   furthest_offset: Size = 0,
   furthest_bytes: List<u8> = [],
+  // Once it's sealed, nothing from here on is read.
+  end: Size? = none,
 }
 
 pub fn Follower.open(path: Path) -> Follower {
@@ -38,6 +40,7 @@ pub fn Follower.open(path: Path) -> Follower {
 // middle of a rotation, the open file is still the one to follow.
 pub fn Follower.is_replaced(self, path: Path) -> Bool {
   if io.stat(path) is some(current) and not current.is_same_file(@file.stat()) { return true }
+  if @end is some(end) and @file.size() < end { return true }
   if @offset < @furthest_offset and not @has_before(@furthest_offset, @furthest_bytes) {
     return true
   }
@@ -50,6 +53,31 @@ fn Follower.has_before(self, offset: Size, bytes: [u8]) -> Bool {
 }
 
 pub fn Follower.file_size(self) -> Size { @file.size() }
+
+pub fn Follower.has_whole_line(self) -> Bool {
+  var at: Size = 0
+  while @file.next_at(edit at) is some(chunk) {
+    if chunk.has('\n') { return true }
+  }
+
+  false
+}
+
+// Makes the file end where it does now, whatever is added to it later. Returns that size.
+pub fn Follower.seal(edit self) -> Size {
+  // If it has just been cut short, what was read still has to keep its offsets.
+  end = max(@file.size(), max(@offset, @furthest_offset))
+  @end = end
+  end
+}
+
+pub fn Follower.is_at_sealed_end(self) -> Bool { @offset == @end }
+
+// Gives up on a line that's unfinished. Returns true if there was one that hasn't been reported.
+pub fn Follower.drop_unfinished_line(edit self) -> Bool {
+  var lines = replace(edit @lines, LineReader.new(max_line_bytes)), nothing = List<u8>()
+  lines.next_from_buffer(edit nothing, true) catch streams.LineTooLong(_) { true }
+}
 
 // Goes back to the start of a line that was read before.
 pub fn Follower.rewind(edit self, offset: Size) {
@@ -68,6 +96,7 @@ pub fn Follower.read_chunk(edit self, on_line: fn(Line?)) -> Bool {
   overlap = @last_bytes.size
   var chunk = List<u8>()
   _ = @file.read_more(@offset - overlap, edit chunk)
+  if @end is some(end) { chunk.truncate(overlap + end - @offset) }
   if chunk.size <= overlap or not chunk.starts_with(@last_bytes) { return false }
 
   @last_bytes = chunk.last_items(checked_bytes)

@@ -82,6 +82,38 @@ test "it can't go back to a line that's gone" {
   expect follower.is_replaced(path)
 }
 
+test "a sealed file ends where it did, even after going back" {
+  var follower = following("one\ntw")
+  expect follower.seal() == 6 and not follower.is_at_sealed_end()
+  io.open_to_write(path).add("o\nthree\n")
+  for _ in 0..2 {
+    expect follower.new_lines() == ["one"] and follower.is_at_sealed_end()
+    expect follower.drop_unfinished_line() and not follower.is_replaced(path)
+    follower.rewind(0)
+  }
+}
+
+test "a sealed file that's cut short is noticed, even before it's read" {
+  var follower = following("one\ntwo\n")
+  _ = follower.seal()
+  io.open_to_write(path).resize(4)
+  expect follower.is_replaced(path)
+}
+
+test "an unfinished line of any length is reported once" {
+  size = each(0, 1, max_line_bytes - 1, max_line_bytes, max_line_bytes + 1, max_line_bytes * 9)
+  var follower = following("one\n" + "x".repeat(size))
+  too_long = follower.new_lines().size - 1
+  expect too_long + (if follower.drop_unfinished_line() { 1 } else { 0 }) == min(size, 1)
+}
+
+test "a line of any length is only whole once its line break arrives" {
+  follower = following("x".repeat(each(0, 1, max_line_bytes * 9)))
+  expect not follower.has_whole_line()
+  io.open_to_write(path).add("\n")
+  expect follower.has_whole_line()
+}
+
 test "a folder can't be followed" {
   io.make_folders(path)
   expect Follower.open(path) fails io.Error { reason: :is_folder, .. }
