@@ -4,7 +4,7 @@
 // snapshot. So the screen never shows counts from the middle of a backlog.
 import ./board { Settings }
 import ./chart { Chart }
-import ./follower { Follower }
+import ./log_files { LogFiles }
 import ./summary { Range }
 import ./tally { Skipped, Tally }
 
@@ -24,19 +24,18 @@ pub data Snapshot {
 data Round { start: Size, end: Size }
 
 pub type Feed {
-  pub readonly path: Path,
   pub readonly tally: Tally,
   // When the board last had to start again, because the file was replaced.
   pub readonly restarted: Moment? = none,
-  follower: Follower,
+  log: LogFiles,
   round: Round? = none,
-  // Where the follower has to go back to, because the pins have changed.
+  // Where the log has to go back to, because the pins have changed.
   recount_from: Size? = none,
   needs_snapshot: Bool = true,
 }
 
 pub fn Feed.open(path: Path, settings: Settings, pins: Set<Text> = Set()) -> Feed {
-  Feed { path, tally: Tally.new(settings, pins), follower: Follower.open(path) }
+  Feed { tally: Tally.new(settings, pins), log: LogFiles.open(path, false) }
 }
 
 // Returns a snapshot if there's something new to show. After a failure, it can be called again.
@@ -54,20 +53,20 @@ pub fn Feed.poll(edit self, now: Moment, max_bytes: Size = bytes_per_poll) -> Sn
         and if @tally.reading.is_in_step { @tally.reading.is_on(@tally.board) })
   }
 
-  if @follower.is_replaced(@path) { return @restart(now) }
+  if @log.is_replaced(@recount_from else @log.offset()) { return @restart(now) }
 
   if @recount_from is some(offset) {
-    @follower.rewind(offset)
+    @log.rewind(offset)
     @recount_from = none
   }
 
-  round = @round else Round { start: @follower.offset, end: @follower.file_size() }
+  round = @round else Round { start: @log.offset(), end: @log.size() }
   @round = round
-  pause_at = @follower.offset + max_bytes
-  while @follower.offset < round.end {
-    if @follower.offset >= pause_at { return none }
+  pause_at = @log.offset() + max_bytes
+  while @log.offset() < round.end {
+    if @log.offset() >= pause_at { return none }
     @needs_snapshot = true
-    if not @follower.read_chunk(line => @tally.add_line(line, now)) {
+    if not @log.read_chunk(line => @tally.add_line(line, now)) {
       @round = none  // The file has changed under this round, and the next poll will find out how.
       return none
     }
@@ -82,7 +81,7 @@ pub fn Feed.poll(edit self, now: Moment, max_bytes: Size = bytes_per_poll) -> Sn
 
 // The new file may repeat or leave out views of the old one, so none of the counts can be kept.
 fn Feed.restart(edit self, now: Moment) -> Snapshot {
-  self = Feed { ..Feed.open(@path, @tally.board.settings, @tally.board.pins), restarted: now }
+  self = Feed { ..Feed.open(@log.path, @tally.board.settings, @tally.board.pins), restarted: now }
   Snapshot {}
 }
 
@@ -112,8 +111,8 @@ pub fn Feed.toggle_pin(edit self, question: Str) -> Bool {
 // How much of this round has been read, or none if the last snapshot is up to date.
 pub fn Feed.percent_read(self) -> Int? {
   round = @round else return if @needs_snapshot { 0 } else { none }
-  if round.end <= @follower.offset { return none }
-  100 * (@follower.offset - round.start) / (round.end - round.start)
+  if round.end <= @log.offset() { return none }
+  100 * (@log.offset() - round.start) / (round.end - round.start)
 }
 
 // A question's views in each slice, oldest first. It's none while the board is ahead of or behind

@@ -1,4 +1,4 @@
-// Reads a file's lines as it grows, and notices if it's replaced, cut short or rewritten.
+// Reads a file's lines as it grows, and notices if it's cut short or rewritten.
 import io
 import streams { LineReader }
 
@@ -36,10 +36,10 @@ pub fn Follower.open(path: Path) -> Follower {
   Follower { file }
 }
 
-// Whether the file at `path` no longer starts with what was read. If nothing is there, as in the
-// middle of a rotation, the open file is still the one to follow.
-pub fn Follower.is_replaced(self, path: Path) -> Bool {
-  if io.stat(path) is some(current) and not current.is_same_file(@file.stat()) { return true }
+pub fn Follower.is_of(self, file: io.Stat) -> Bool { file.is_same_file(@file.stat()) }
+
+// Whether the file no longer starts with what was read, or has lost its sealed end.
+pub fn Follower.is_rewritten(self) -> Bool {
   if @end is some(end) and @file.size() < end { return true }
   if @offset < @furthest_offset and not @has_before(@furthest_offset, @furthest_bytes) {
     return true
@@ -92,7 +92,7 @@ pub fn Follower.rewind(edit self, offset: Size) {
 // Reads one more chunk, and passes on each line that it completes, or none for one that's too long.
 // An unfinished line is kept until its end arrives. Returns false if the file has no more to add.
 pub fn Follower.read_chunk(edit self, on_line: fn(Line?)) -> Bool {
-  // The chunk overlaps the last one, in case the file has been rewritten since `is_replaced`.
+  // The chunk overlaps the last one, in case the file has been rewritten since `is_rewritten`.
   overlap = @last_bytes.size
   var chunk = List<u8>()
   _ = @file.read_more(@offset - overlap, edit chunk)

@@ -20,7 +20,7 @@ test "half a line waits for the rest" {
   expect follower.new_lines() == ["one"] and follower.new_lines() == []
 
   io.open_to_write(path).add("o\nthree\n")
-  expect not follower.is_replaced(path)
+  expect not follower.is_rewritten()
   expect follower.new_lines() == ["two", "three"]
 }
 
@@ -36,16 +36,7 @@ test "a file that's cut short or rewritten in place is noticed" {
   file = io.open_to_write(path)
   file.resize(0)
   file.add(each("", "one\n", "six\nten\n", "three\nfour\nfive\n"))
-  expect follower.new_lines() == [] and follower.is_replaced(path)
-}
-
-test "a rotated file is followed until a new one takes its name" {
-  var follower = following("one\n")
-  io.rename(path, "old.log")
-  expect not follower.is_replaced(path) and follower.new_lines() == ["one"]
-
-  io.save(path, "one\n")
-  expect follower.is_replaced(path)
+  expect follower.new_lines() == [] and follower.is_rewritten()
 }
 
 test "it can go back to any line" {
@@ -59,19 +50,19 @@ test "it can go back to any line" {
   expect again == [offsets[1], offsets[2]]
 
   follower.rewind(offsets[1])
-  expect follower.new_lines() == ["two", "six"] and not follower.is_replaced(path)
+  expect follower.new_lines() == ["two", "six"] and not follower.is_rewritten()
 }
 
 test "going back doesn't hide a change to the last bytes that had been read" {
   var follower = following("one\ntwo\nsix\n")
   _ = follower.new_lines()
   for offset in [4, 0] { follower.rewind(offset) }
-  expect not follower.is_replaced(path)
+  expect not follower.is_rewritten()
 
   file = io.open_to_write(path)
   file.resize(8)
   file.add(each("", "ten\n", "seven\n"))
-  expect follower.is_replaced(path)
+  expect follower.is_rewritten()
 }
 
 test "it can't go back to a line that's gone" {
@@ -79,7 +70,7 @@ test "it can't go back to a line that's gone" {
   _ = follower.new_lines()
   io.open_to_write(path).resize(2)
   expect follower.rewind(4) fails io.Error { reason: :changed, .. }
-  expect follower.is_replaced(path)
+  expect follower.is_rewritten()
 }
 
 test "a sealed file ends where it did, even after going back" {
@@ -88,7 +79,7 @@ test "a sealed file ends where it did, even after going back" {
   io.open_to_write(path).add("o\nthree\n")
   for _ in 0..2 {
     expect follower.new_lines() == ["one"] and follower.is_at_sealed_end()
-    expect follower.drop_unfinished_line() and not follower.is_replaced(path)
+    expect follower.drop_unfinished_line() and not follower.is_rewritten()
     follower.rewind(0)
   }
 }
@@ -97,7 +88,7 @@ test "a sealed file that's cut short is noticed, even before it's read" {
   var follower = following("one\ntwo\n")
   _ = follower.seal()
   io.open_to_write(path).resize(4)
-  expect follower.is_replaced(path)
+  expect follower.is_rewritten()
 }
 
 test "an unfinished line of any length is reported once" {
@@ -125,7 +116,7 @@ test "it doesn't matter how the writes are split" (writes: List<List<Bool>>) {
     text = write.map(is_end => if is_end { "\n" } else { "x" }).join("")
     io.open_to_write(path).add(text)
     written.add(text)
-    expect not follower.is_replaced(path)
+    expect not follower.is_rewritten()
     lines.append(follower.new_lines())
   }
 
@@ -166,6 +157,6 @@ test "going back gives the same lines, at their true offsets" (lines: Lines) {
   for at, span in expected {
     (offset, _) = span else continue
     follower.rewind(offset)
-    expect follower.new_spans() == expected[at..] and not follower.is_replaced(path)
+    expect follower.new_spans() == expected[at..] and not follower.is_rewritten()
   }
 }
