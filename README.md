@@ -32,6 +32,11 @@ Each line of the file is a time, in RFC 3339 or Unix seconds, and then an id, a 
 | `--counters N` | 10000 | The most counters to use, for all slices and pins together |
 | `--slice TIME` | 30s | The length of a time slice, in whole seconds |
 | `--window N` | 10 | The latest N slices are *recent*, and the N before them are *earlier* |
+| `--rotated` | off | A file that takes the log's name carries on from the one before |
+
+If another file takes the log's name, the counts start again, unless you give `--rotated`. The board
+then follows the old file until the new one has a whole line, and keeps its counts, trends and pins.
+A file that's cut short or rewritten in place always starts the counts again.
 
 | Key | Action |
 |-|-|
@@ -59,6 +64,11 @@ Each line of the file is a time, in RFC 3339 or Unix seconds, and then an id, a 
   wrong date does that to an old log. The screen counts those lines.
 - Lines are taken never to be edited. After an edit in place that's over 256 bytes back, the ranges
   are for the old text, with no warning, until a pin counts the new.
+- `--rotated` trusts the new file not to repeat the old. Files that were rotated before the board
+  started aren't read. Nor is one that both gets and loses the name between two looks, which are a
+  quarter of a second apart unless the board is busy or suspended.
+- An old file is kept open for pins while the windows need it, so deleting it frees no space until
+  then. The system's limit on open files has to allow for them all.
 
 ## What's proved
 **The chart,** for any settings, any pins, and any views that are put on the board in any order:

@@ -34,8 +34,13 @@ pub type Feed {
   needs_snapshot: Bool = true,
 }
 
-pub fn Feed.open(path: Path, settings: Settings, pins: Set<Text> = Set()) -> Feed {
-  Feed { tally: Tally.new(settings, pins), log: LogFiles.open(path, false) }
+pub fn Feed.open(
+  path: Path,
+  settings: Settings,
+  pins: Set<Text> = Set(),
+  is_rotated: Bool = false,
+) -> Feed {
+  Feed { tally: Tally.new(settings, pins), log: LogFiles.open(path, is_rotated) }
 }
 
 // Returns a snapshot if there's something new to show. After a failure, it can be called again.
@@ -54,6 +59,7 @@ pub fn Feed.poll(edit self, now: Moment, max_bytes: Size = bytes_per_poll) -> Sn
   }
 
   if @log.is_replaced(@recount_from else @log.offset()) { return @restart(now) }
+  @log.follow_rotation()
 
   if @recount_from is some(offset) {
     @log.rewind(offset)
@@ -76,12 +82,14 @@ pub fn Feed.poll(edit self, now: Moment, max_bytes: Size = bytes_per_poll) -> Sn
 
   // If the recount has run out of lines, they were changed further back than the follower looks.
   if @tally.is_recounting() { return @restart(now) }
+  @log.forget_before(@tally.recount_start())
   if replace(edit @needs_snapshot, false) { @snapshot() } else { none }
 }
 
 // The new file may repeat or leave out views of the old one, so none of the counts can be kept.
 fn Feed.restart(edit self, now: Moment) -> Snapshot {
-  self = Feed { ..Feed.open(@log.path, @tally.board.settings, @tally.board.pins), restarted: now }
+  fresh = Feed.open(@log.path, @tally.board.settings, @tally.board.pins, @log.is_rotated)
+  self = Feed { ..fresh, restarted: now }
   Snapshot {}
 }
 

@@ -19,6 +19,7 @@ data Options {
   counters: Size = 10_000,   // never use more than N counters
   slice: SliceLength = 30s,  // the length of a time slice
   window: WindowSize = 10,   // compare the latest N slices with the N before them
+  rotated: Bool,             // a file that takes FILE's name carries on from the one before
 }
   where window <= counters / 2,
     "--counters must be at least twice --window, so that each slice has one"
@@ -50,7 +51,10 @@ fn main() -> u8 {
     slices_per_window: options.window,
   }
 
-  feed = Feed.open(options.file.path(), settings) catch e { return io.report(1, "rising: {e}") }
+  feed = Feed.open(options.file.path(), settings, is_rotated: options.rotated) catch e {
+    return io.report(1, "rising: {e}")
+  }
+
   var app = App.new(feed)
   ending = run_on_screen(edit app) catch e {
     return io.report(1, "rising: can't use the terminal: {e}")

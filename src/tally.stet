@@ -123,6 +123,9 @@ pub fn Tally.is_recounting(self) -> Bool {
   @next_offset < @clock_check.checked_to
 }
 
+// No line before this offset will be needed again.
+pub fn Tally.recount_start(self) -> Size { @marks.first()?.offset else 0 }
+
 // Empties the board and changes its pins. Returns the offset from which to add the lines again.
 pub fn Tally.rewind(edit self, pins: Set<Text>) -> Size {
   claim @board.settings == old @board.settings and @board.pins == pins
@@ -133,13 +136,13 @@ pub fn Tally.rewind(edit self, pins: Set<Text>) -> Size {
     every at, entry in @reading.entries { (at >= @reading.next) == (entry.offset >= result) }
   }
 
+  @next_offset = @recount_start()
   first = copy @marks.first()
   spec start = first_mark_at(@marks.items())
   @board = Board.new(@board.settings, pins)
   @marks.clear()
   if first is some(mark) { @marks.push_back(mark) }
   @skipped = first?.skipped else Skipped {}
-  @next_offset = first?.offset else 0
   @reading = proof_only(Reading { ..@reading, start, next: start })
   @next_offset
 }

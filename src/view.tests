@@ -26,16 +26,22 @@ fn Screen.new(counters_per_slice: Size, contents: Str, size: (Int, Int) = (80, 2
 }
 
 // Each window is two slices of ten seconds, and every question has a counter.
-fn Screen.of_two_slices(contents: Str) -> Screen {
+fn Screen.of_two_slices(contents: Str, is_rotated: Bool = false) -> Screen {
   settings = Settings { max_counters: 10_000, slice_length: 10s, slices_per_window: 2 }
-  var screen = Screen.with_settings(settings, contents, (80, 24))
+  var screen = Screen.with_settings(settings, contents, (80, 24), is_rotated)
   screen.now = Moment.from_seconds(2000)
   screen
 }
 
-fn Screen.with_settings(settings: Settings, contents: Str, size: (Int, Int)) -> Screen {
+fn Screen.with_settings(
+  settings: Settings,
+  contents: Str,
+  size: (Int, Int),
+  is_rotated: Bool = false,
+) -> Screen {
   io.save(path, contents)
-  var screen = Screen { app: App.new(Feed.open(path, settings)), session: ui.Session.new(size) }
+  feed = Feed.open(path, settings, is_rotated: is_rotated)
+  var screen = Screen { app: App.new(feed), session: ui.Session.new(size) }
   _ = screen.render()
   screen
 }
@@ -163,6 +169,77 @@ test "the screen admits to old views, skipped lines, a new file and a failed rea
   expect screen.lines().any(line => line.starts_with("Can't read the file"))
   Fs.denied = []
   expect screen.lines().has("1 b 1 ? too early")
+}
+
+const steady_views = "1000 a\n1010 a\n1020 a\n1030 a\n"
+const old_path: Path = "views.log.1"
+
+fn rotate(contents: Str) {
+  io.rename(path, old_path)
+  io.save(path, contents)
+}
+
+fn Screen.notes(edit self) -> List<Text> {
+  @lines().filter(line => line.starts_with("Lines skipped") or line.contains("replaced"))
+}
+
+test "a rotated log carries on, and pins are exact after its old files are gone" {
+  var screen = Screen.of_two_slices(steady_views, is_rotated: true)
+  expect screen.rows() == ["1 a 2 2 not rising"]
+  rotate("")
+  io.append_lines(old_path, "1031 b\n")
+  expect screen.rows() == ["1 a 2 2 not rising", "2 b 1 0 ▲ +1"]
+  append("1032 b\n1033 b\n")
+  expect screen.rows() == ["1 b 3 0 ▲ +3", "2 a 2 2 not rising"] and screen.notes() == []
+
+  io.append_lines(old_path, "1034 b\n")
+  io.remove(old_path)
+  screen.press("p" + down + "p")
+  expect screen.rows() == ["◆ 1 b 3 0 ▲ +3", "◆ 2 a 2 2 not rising"]
+
+  rotate("1040 a\n")
+  screen.press("\x1b[Ap")
+  expect screen.rows() == ["◆ 2 a 2 2 not rising", "1 b 3 0 ▲ +3"] and screen.notes() == []
+}
+
+test "a rotation skips an unfinished line, and a file that's emptied still starts again" {
+  var screen = Screen.of_two_slices(steady_views, is_rotated: true)
+  _ = screen.lines()
+  append("1031 b")
+  rotate("1032 c\n")
+  expect screen.rows() == ["1 a 2 2 not rising", "2 c 1 0 ▲ +1"]
+  expect screen.notes() == ["Lines skipped: 1 not TIME QUESTION"]
+
+  io.open_to_write(path).resize(0)
+  append("1035 d\n")
+  expect screen.notes() == ["The file was replaced at 00:33:20 UTC, so counting started again."]
+  expect screen.rows() == ["1 d 1 ? too early"]
+
+  rotate("1036 d\n")
+  expect screen.rows() == ["1 d 2 ? too early"]
+}
+
+test "an old file that's cut short starts the counts again, once a pin needs it" {
+  var screen = Screen.of_two_slices(steady_views, is_rotated: true)
+  rotate("1032 a\n")
+  _ = screen.lines()
+  io.open_to_write(old_path).resize(each(0, steady_views.size - 1))
+  expect screen.rows() == ["1 a 3 2 ▲ +1"] and screen.notes() == []
+
+  screen.press("p")
+  expect screen.notes() == ["The file was replaced at 00:33:20 UTC, so counting started again."]
+  expect screen.rows() == ["◆ 1 a 1 ? too early"]
+}
+
+test "without --rotated, a rotation starts the counts again" {
+  var screen = Screen.of_two_slices(steady_views)
+  _ = screen.lines()
+  rotate("1032 b\n1033 b\n")
+  expect screen.notes() == ["The file was replaced at 00:33:20 UTC, so counting started again."]
+  expect screen.rows() == ["1 b 2 ? too early"]
+
+  screen.press("r")
+  expect screen.lines().has("Too early to tell what's rising.")
 }
 
 test "the heading dates windows that are days long" {
