@@ -217,3 +217,105 @@ test "a recount that's interrupted by pins, the clock and failed reads still end
   expect feed.snapshot().recent("a") == exactly(2)
   expect feed.snapshot().skipped == Skipped { unreadable: 1, too_old: 1, in_the_future: 1 }
 }
+
+const unbroken_path: Path = "unbroken.log"
+
+// A server that goes on writing to a rotated file until it reopens its log. Each line that should
+// count is also written to a file that's never rotated.
+type Server { file: io.File, is_behind: Bool = false, left_behind: List<io.File> = [] }
+
+fn Server.write(self, line: Str) {
+  @file.add("{line}\n")
+  io.open_to_write(unbroken_path).add("{line}\n")
+}
+
+fn Server.reopen(edit self, leaves_half_a_line: Bool) {
+  if not replace(edit @is_behind, false) { return }
+  if leaves_half_a_line {
+    @file.add("100 0")
+    io.open_to_write(unbroken_path).add("oops\n")
+  }
+
+  @left_behind.push(replace(edit @file, io.open_to_write(path)))
+}
+
+type RotationStep = other(Step) | rotate | reopen(Bool) | write_too_late
+
+type Rotations { feed: Feed, server: Server, latest: Int = 100 }
+
+fn Rotations.new() -> Rotations {
+  for name in [path, unbroken_path] { io.save(name, "") }
+  feed = Feed.open(path, Settings { ..settings, max_counters: 12 }, is_rotated: true)
+  Rotations { feed, server: Server { file: io.open_to_write(path) } }
+}
+
+fn Rotations.run(edit self, step: RotationStep) {
+  match step {
+    :other(:view(jump, question)) => {
+      @server.write("{@latest + jump} {question}")
+      @latest += max(jump, 0)
+    }
+    :other(:nonsense) => @server.write("oops")
+    :other(:padding) => @server.write(" ".repeat(9000))
+    :other(:pin(question)) => _ = @feed.toggle_pin("{question}")
+    :other(:poll_a_little) => _ = @feed.poll(now, max_bytes: 1)
+    :other(:poll) => @expect_unbroken()
+    :rotate => {
+      io.save(path, "")  // This deletes the old file too.
+      @server.is_behind = true
+      _ = @feed.poll(now, max_bytes: 1)  // The board has to see each file while it has the name.
+    }
+    :reopen(leaves_half_a_line) => @server.reopen(leaves_half_a_line)
+    :write_too_late => {
+      @server.write("")
+      _ = @feed.poll(now, max_bytes: 1)
+      for file in @server.left_behind { file.add("\n{@latest} 0\n") }
+    }
+  }
+}
+
+fn Rotations.expect_unbroken(edit self) {
+  @server.write("")  // An unfinished line is only skipped once a newer file has a whole one.
+  no_limit = 1 << 40
+
+  // The first poll may only finish an old round.
+  for _ in 0..2 { _ = @feed.poll(now, max_bytes: no_limit) }
+  var unbroken = Feed.open(unbroken_path, @feed.tally.board.settings, @feed.tally.board.pins)
+  expect @feed.restarted is none and unbroken.poll(now, max_bytes: no_limit) == @feed.snapshot()
+}
+
+test "a rotated log gives what an unbroken one would, whenever pins change" (
+  steps: List<RotationStep>,
+) {
+  var rotations = Rotations.new()
+  for step in steps { rotations.run(step) }
+  rotations.expect_unbroken()
+}
+
+test "it does so if reads fail in the middle of a rotation and a recount" {
+  var rotations = Rotations.new()
+  for question in 0..5 {
+    for step in [
+      RotationStep.other(:view(10, question)),
+      :other(:padding),
+      :rotate,
+      :reopen(true),
+    ] {
+      rotations.run(step)
+    }
+  }
+
+  rotations.run(:other(:view(0, 1)))
+  expect rotations.feed.toggle_pin("1")
+  io.save(path, "")
+  rotations.server.is_behind = true
+  rotations.server.reopen(true)
+  rotations.server.write("150 2")
+  simulate(
+    () => for _ in 0..8 {
+      _ = rotations.feed.poll(now, max_bytes: 1) catch _ { none }
+    }
+  )
+
+  rotations.expect_unbroken()
+}
