@@ -57,7 +57,7 @@ pub type Board {
   // The oldest comes first, and its number is `first_slice`.
   pub readonly slices: Deque<TimeSlice>,
   pub readonly first_slice: Int = before_all_slices,
-  // The time of the first view that was added.
+  // The time of the file's first view. After a recount, that view may not be among this board's.
   pub readonly start: Moment? = none,
   pub readonly latest: Moment? = none,
   // Every view that was added. It exists only in proofs, where it defines the true counts.
@@ -66,7 +66,6 @@ pub type Board {
   claim @slices.size == @settings.slice_count()
   claim @pins.size <= @settings.max_pins()
   claim every slice in @slices.items() { slice.is_for(@settings.counters_per_slice(), @pins) }
-  claim @start == @views.first()?.time
   claim every view in @views { @latest is some(latest) and view.time <= latest }
   claim if @latest is some(latest) {
     any view in @views { view.time == latest }
@@ -119,8 +118,7 @@ pub spec fn Board.most_doubt(self, window: Window) -> Int {
 
 // Whether the first view was no later than the start of the earlier window.
 pub spec fn Board.has_history(self) -> Bool {
-  @views.first() is some(first)
-    and first.time.micros() <= @first_slice * @settings.slice_length.micros()
+  @start is some(start) and start.micros() <= @first_slice * @settings.slice_length.micros()
 }
 
 pub spec fn Board.has_gap(self) -> Bool {
@@ -131,13 +129,13 @@ pub spec fn Board.has_gap(self) -> Bool {
 
 pub spec fn Board.can_judge_trends(self) -> Bool { @has_history() and not @has_gap() }
 
-pub fn Board.new(settings: Settings, pins: Set<Text> = Set()) -> Board {
+pub fn Board.new(settings: Settings, pins: Set<Text> = Set(), start: Moment? = none) -> Board {
   require pins.size <= settings.max_pins()
   claim result.settings == settings and result.pins == pins and result.views.is_empty()
-  claim result.first_slice == before_all_slices
+  claim result.first_slice == before_all_slices and result.start == start
 
   empty = TimeSlice.new(settings.counters_per_slice(), pins)
-  Board { settings, pins, slices: Deque.of(List.filled(settings.slice_count(), empty)) }
+  Board { settings, pins, start, slices: Deque.of(List.filled(settings.slice_count(), empty)) }
 }
 
 pub fn Board.last_slice(self) -> Int { @first_slice + @slices.size - 1 }
@@ -147,6 +145,7 @@ pub fn Board.add(edit self, time: Moment, question: Str) -> Bool {
   claim @views == old @views + [View { time, slice: @settings.slice_at(time), question }]
   claim @last_slice() == max((old self).last_slice(), @settings.slice_at(time))
   claim result == (@settings.slice_at(time) >= @first_slice)
+  claim @start == ((old @start) else time)
   claim @settings == old @settings and identical(@pins, old @pins)
 
   slice = @settings.slice_at(time)

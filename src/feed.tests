@@ -218,6 +218,26 @@ test "a recount that's interrupted by pins, the clock and failed reads still end
   expect feed.snapshot().skipped == Skipped { unreadable: 1, too_old: 1, in_the_future: 1 }
 }
 
+test "an old file is let go as soon as its views have left the windows" {
+  io.save(path, "100 a\n139 a\n")
+  var feed = Feed.open(path, settings, is_rotated: true)
+  old_file = io.open_to_write(path)
+  io.save(path, "169 a\n")
+  _ = feed.next_snapshot()
+  while_needed = Fs.open_count()
+
+  io.open_to_write(path).add("{each(170, 900)} a\n")
+  before = feed.next_snapshot()
+  expect Fs.open_count() == while_needed - 1
+
+  // A pin doesn't need it either, even to know that it isn't too early.
+  old_file.resize(0)
+  expect feed.toggle_pin("a")
+  after = feed.next_snapshot()
+  expect feed.restarted is none and after.recent("a") == before.recent("a")
+  expect after.chart.coverage == :gap
+}
+
 const unbroken_path: Path = "unbroken.log"
 
 // A server that goes on writing to a rotated file until it reopens its log. Each line that should

@@ -19,8 +19,7 @@ spec data Position { at: Int }
 pub type Tally {
   pub readonly board: Board,
   pub readonly skipped: Skipped = Skipped {},
-  // The marks of the board's slices, and the last one from before them. A recount begins there, so
-  // that it too finds that the file covers the earlier window.
+  // The marks of the board's slices. A recount begins at the first.
   marks: Deque<Mark> = Deque(),
   clock_check: ClockCheck = ClockCheck.new(),
   // The views of the lines that begin before this offset have been dealt with.
@@ -34,6 +33,9 @@ pub type Tally {
   }
   claim if @reading.is_in_step {
     @board.views == counted_views(@reading.entries[@reading.start..@reading.next])
+  }
+  claim if @reading.is_in_step {
+    @board.start == counted_views(@reading.entries).first()?.time
   }
   claim if @reading.is_in_step { slices_are_right(@reading.entries, @board.settings) }
   claim if @reading.is_in_step { marks_agree(@marks.items(), @reading) }
@@ -95,7 +97,12 @@ fn Tally.add_view(edit self, offset: Size, view: PageView, now: Moment) {
       entry: proof_only(Position { at: @reading.next }),
     })
 
+    spec count = @marks.size
     drop_old_marks(edit @marks, @board.first_slice)
+    prove if @reading.is_in_step and @marks.size < count {
+      are_before(@reading.entries, @marks[0].entry.at, @board.first_slice)
+    }
+
     @clock_check.forget_before(@marks[0].offset)
   }
 
@@ -106,9 +113,10 @@ fn Tally.add_view(edit self, offset: Size, view: PageView, now: Moment) {
 fn drop_old_marks(edit marks: Deque<Mark>, first_slice: Int) {
   claim marks.size <= (old marks).size
     and identical(marks.items(), (old marks).items()[(old marks).size - marks.size..])
-  claim marks.size == (old marks).size or (marks.size >= 1 and marks[0].slice < first_slice)
+  claim marks.size == (old marks).size
+    or (old marks)[(old marks).size - marks.size - 1].slice < first_slice
 
-  while marks.size >= 2 and marks[1].slice < first_slice { _ = marks.pop_front() }
+  while marks.first() is some(mark) and mark.slice < first_slice { _ = marks.pop_front() }
 }
 
 // Whether some of the views that a rewind took off the board have yet to be added again.
@@ -139,7 +147,7 @@ pub fn Tally.rewind(edit self, pins: Set<Text>) -> Size {
   @next_offset = @recount_start()
   first = copy @marks.first()
   spec start = first_mark_at(@marks.items())
-  @board = Board.new(@board.settings, pins)
+  @board = Board.new(@board.settings, pins, @board.start)
   @marks.clear()
   if first is some(mark) { @marks.push_back(mark) }
   @skipped = first?.skipped else Skipped {}

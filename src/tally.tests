@@ -24,8 +24,8 @@ test "a view that's dated far ahead doesn't empty the board" {
 
 test "a clock may be a minute ahead" { expect tally_of(["1060 a"]).skipped == Skipped {} }
 
-test "a recount leaves out the lines from before the last slice that left" {
+test "a recount leaves out the lines from before the windows" {
   var tally = tally_of(["100 a", "oops", "110 a", "111 a", "oops", "125 a", "150 a"])
-  expect tally.rewind(Set()) == 2 and tally.skipped == Skipped { unreadable: 1 }
-  expect tally.rewind(Set()) == 2 and tally.board.counters_in_use() == 0
+  expect tally.rewind(Set()) == 5 and tally.skipped == Skipped { unreadable: 2 }
+  expect tally.rewind(Set()) == 5 and tally.board.counters_in_use() == 0
 }

@@ -41,14 +41,6 @@ spec fn none_counted(entries: [Entry], end: Int) -> Bool {
   every at, entry in entries { at >= end or not entry.is_counted }
 }
 
-// A board that begins with this entry misses no view of its windows, and knows if it has history.
-spec fn can_start_at(entries: [Entry], at: Int, first_slice: Int) -> Bool {
-  none_counted(entries, at)
-    or (entries.get(at) is some(entry)
-      and entry.is_counted
-      and are_before(entries, at + 1, first_slice))
-}
-
 spec fn is_mark_of(mark: Mark, entries: [Entry]) -> Bool {
   entries.get(mark.entry.at) is some(entry)
     and entry.is_counted
@@ -61,8 +53,11 @@ spec fn marks_agree(marks: [Mark], reading: Reading) -> Bool {
   (every mark in marks {
     is_mark_of(mark, reading.entries) and reading.start <= mark.entry.at <= reading.next
   })
-    and every j in 0..marks.size {
+    and (every j in 0..marks.size {
       every i in 0..j { marks[i].entry.at < marks[j].entry.at }
+    })
+    and every j in 1..marks.size {
+      are_before(reading.entries, marks[j].entry.at, marks[j - 1].slice + 1)
     }
 }
 
@@ -82,8 +77,8 @@ spec fn windows_agree(board: Board, marks: [Mark], reading: Reading) -> Bool {
     and are_before(entries, reading.next, marks[marks.size - 1].slice + 1)
     and last_slice <= marks[marks.size - 1].slice
     and (reading.peak >= reading.next or last_slice == peak.view.slice)
-    and can_start_at(entries, reading.start, final_first_slice)
-    and can_start_at(entries, marks[0].entry.at, final_first_slice)
+    and are_before(entries, reading.start, final_first_slice)
+    and are_before(entries, marks[0].entry.at, final_first_slice)
 }
 
 spec fn first_mark_at(marks: [Mark]) -> Int { marks.first()?.entry.at else 0 }
