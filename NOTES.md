@@ -47,7 +47,7 @@ None.
 - With `--rotated`, an old file ends where it did when a newer one was first seen to have a whole
   line. An unfinished last line there is skipped as not TIME QUESTION, and what's added never counts.
 - An old file that's cut short or rewritten only counts as replaced when a pin needs it. It's let go
-  once no view in it, or in a file before it, is in the windows.
+  once the windows' first line is in a later file.
 - An old file that's still open and gets the name back counts as a replacement, since it would surely
   repeat its views.
 - If the file can't be opened at the start, the exit code is 1. If a later read fails, the screen

@@ -34,9 +34,9 @@ Each line of the file is a time, in RFC 3339 or Unix seconds, and then an id, a 
 | `--window N` | 10 | The latest N slices are *recent*, and the N before them are *earlier* |
 | `--rotated` | off | A file that takes the log's name carries on from the one before |
 
-If another file takes the log's name, the counts start again, unless you give `--rotated`. The board
-then follows the old file until the new one has a whole line, and keeps its counts, trends and pins.
-A file that's cut short or rewritten in place always starts the counts again.
+If another file takes the log's name, the counts start again. With `--rotated` they carry on instead,
+and the board follows the old file until the new one has a whole line. A file that's cut short or
+rewritten in place starts the counts again either way, and so does an old one when a pin needs it.
 
 | Key | Action |
 |-|-|
@@ -111,8 +111,11 @@ again and says that the file was replaced.
 ## What's only tested
 - **From the file to the views:** parsing a line, following the file, noticing a new one, going back
   to the right offset, and carrying on after a failed read. So are the counts of skipped lines.
+- **Rotations:** joining the files, and letting old ones go. A generated test compares a rotated log
+  with an unbroken one while pins change.
 - **From the chart to the screen:** the options, the keys, the order of the rows, showing the latest
-  chart, the windows' times in the heading, and all other text, bars and colors.
+  chart, the windows' times in the heading, what `r` says of an empty list, wrapping a long question,
+  and all other text, bars and colors.
 - **Speed:** test/many_slices.stet times a backlog, a pin and an update, with up to 100,000 slices.
 
 A generated test compares the rows, the panel's sentences, the heading's numbers and the footnotes
