@@ -70,6 +70,8 @@ pub fn Feed.poll(edit self, now: Moment, max_bytes: Size = bytes_per_poll) -> Sn
   @round = round
   pause_at = @log.offset() + max_bytes
   while @log.offset() < round.end {
+    invariant (old @tally.reading.entries).is_prefix_of(@tally.reading.entries)
+
     if @log.offset() >= pause_at { return none }
     @needs_snapshot = true
     if not @log.read_chunk(line => @tally.add_line(line, now)) {
