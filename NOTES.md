@@ -1,7 +1,10 @@
 # Notes
 
 ## Open questions
-None.
+- Does "new" count an outbreak that was pushed out before I saw it? For now it doesn't: the line's
+  numbers are of the list, and "some left out" stands for the rest.
+- Should the outbreak panel show a question whole even if it takes over four lines? For now it loses
+  its middle there, as in the other lists.
 
 ## Rules that must always hold
 1. A question's true count is always within the range that I'm shown.
@@ -13,7 +16,12 @@ None.
 6. A busy question can't be missing from the board without my being told how busy it could be.
 7. No question is called rising against an earlier window that has an empty slice.
 8. With `--rotated`, my counts, ranks and trends are those that one unbroken file of the same lines
-   would give, whenever I pin.
+   would give, whenever I pin. So are my outbreaks, given the same pins at each check.
+9. An outbreak is recorded only if its question truly doubled and gained `--outbreak` views, and is
+   called over only if its true count was below the bar. Before holds its true earlier count, and
+   Peak the highest true count at its checks.
+10. Pinning never adds, removes or changes a recorded outbreak. With no pins, the same views give the
+    same outbreaks, however fast they arrive.
 
 ## Other rules
 - Time comes from the file and not the clock, so an old log shows its last two windows. After ten
@@ -52,3 +60,13 @@ None.
   repeat its views.
 - If the file can't be opened at the start, the exit code is 1. If a later read fails, the screen
   says so, and it's tried again.
+- A view makes one check however far it moves the windows, and a skipped line makes none.
+- A question can't break out at the check that calls its last outbreak over. One that found no room
+  can at any later check.
+- The newest outbreak is the one that began last, whenever it ended.
+- Outbreaks are shown as they're recorded, so in a backlog they're ahead of the chart, and their
+  states are those of the last check so far. Keys are answered between checks.
+- Nothing is new while the outbreak list is on screen. A replaced file also clears "some left out".
+- The outbreak list opens at its top row, and its selection stays with an outbreak, not a question.
+  `o` goes back to the list and the question that I left.
+- A time in the outbreak list has its date unless it's in the 24 hours up to the heading's last view.
