@@ -127,6 +127,12 @@ pub spec fn Board.has_gap(self) -> Bool {
   }
 }
 
+pub spec fn Board.has_recent_gap(self) -> Bool {
+  any slice in @first_slice_of(:recent)..@first_slice + @slices.size {
+    total_in(@views, slice, slice + 1) == 0
+  }
+}
+
 pub spec fn Board.can_judge_trends(self) -> Bool { @has_history() and not @has_gap() }
 
 pub fn Board.new(settings: Settings, pins: Set<Text> = Set(), start: Moment? = none) -> Board {
@@ -238,6 +244,11 @@ pub fn Board.window_start(self, window: Window) -> Moment {
   Moment.epoch() + @settings.slice_length * (@first_slice + @positions(window).0)
 }
 
+// The end of the recent window's last slice.
+pub fn Board.end(self) -> Moment {
+  Moment.epoch() + @settings.slice_length * (@last_slice() + 1)
+}
+
 pub fn Board.coverage(self) -> Coverage {
   claim (result is :too_early) == not @has_history()
   claim (result is :whole) == @can_judge_trends()
@@ -249,6 +260,17 @@ pub fn Board.coverage(self) -> Coverage {
   }
 
   :whole
+}
+
+// Whether each slice of the recent window has a view.
+pub fn Board.covers_recent_window(self) -> Bool {
+  claim result == not @has_recent_gap()
+
+  for at in @settings.slices_per_window..@slices.size {
+    if @slices[at].is_empty { return false }
+  }
+
+  true
 }
 
 pub fn Board.counters_in_use(self) -> Int {
