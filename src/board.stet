@@ -11,8 +11,16 @@ pub type SliceLength = Duration
 
 pub type WindowSize = Int where it >= 1
 
-pub data Settings { max_counters: Size, slice_length: SliceLength, slices_per_window: WindowSize }
-  where slices_per_window <= max_counters / 2
+// The views that a question has to gain to break out.
+pub type MinGain = Int where it >= 1, "must be at least 1"
+
+pub data Settings {
+  max_counters: Size,
+  slice_length: SliceLength,
+  slices_per_window: WindowSize,
+  // If it's none, no outbreaks are looked for.
+  outbreak_gain: MinGain? = none,
+} where slices_per_window <= max_counters / 2
 
 pub fn Settings.slice_count(self) -> Size { 2 * @slices_per_window }
 
@@ -145,6 +153,11 @@ pub fn Board.new(settings: Settings, pins: Set<Text> = Set(), start: Moment? = n
 }
 
 pub fn Board.last_slice(self) -> Int { @first_slice + @slices.size - 1 }
+
+// Whether a view would move the windows on. The first one only puts them in place.
+pub fn Board.is_moved_by(self, time: Moment) -> Bool {
+  @latest is not none and @settings.slice_at(time) > @last_slice()
+}
 
 // Returns false if the view is too old for either window.
 pub fn Board.add(edit self, time: Moment, question: Str) -> Bool {

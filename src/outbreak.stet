@@ -1,10 +1,7 @@
 // One outbreak of a question, from the check at which it begins to the one at which it's over.
-import ./board { Board }
+import ./board { Board, MinGain }
 import ./merged { Merged }
 import ./summary { Range }
-
-// The views that a question has to gain to break out.
-pub type MinGain = Int where it >= 1, "must be at least 1"
 
 pub type State = going_on | unclear | over(Moment)
 

@@ -1,12 +1,12 @@
 // The outbreaks that are remembered, and which of them get room.
-import ./board { Board }
-import ./outbreak { Check, MinGain, Outbreak }
+import ./board { Board, MinGain }
+import ./outbreak { Check, Outbreak }
 
 const max_outbreaks = 100
 
 pub type OutbreakList {
   // Open ones come first, then the newest, and then they're by question.
-  pub readonly outbreaks: List<Outbreak> = [],
+  pub readonly listed: List<Outbreak> = [],
   // Whether any has been pushed out, or has found no room.
   pub readonly has_left_out: Bool = false,
 }
@@ -16,13 +16,13 @@ pub fn OutbreakList.new() -> OutbreakList { OutbreakList {} }
 // Checks the windows as they stand. This takes time for each counter and each slice.
 pub fn OutbreakList.check(edit self, board: Board, min_gain: MinGain) {
   can_begin = board.coverage() is :whole
-  if not can_begin and not @outbreaks.any(listed => listed.is_open()) { return }
+  if not can_begin and not @listed.any(entry => entry.is_open()) { return }
 
   // These are found first, since an outbreak that ends now still holds its question back.
   check = Check.of(board)
   begun: List<Outbreak> = if can_begin { @begun_at(check, board, min_gain) } else { [] }
 
-  for edit listed in @outbreaks { listed.update(check) }
+  for edit entry in @listed { entry.update(check) }
   @sort()
   for new in take begun { @add(new) }
   @sort()
@@ -39,20 +39,20 @@ fn OutbreakList.begun_at(self, check: Check, board: Board, min_gain: MinGain) ->
 }
 
 fn OutbreakList.has_open(self, question: Str) -> Bool {
-  @outbreaks.any(listed => listed.is_open() and listed.question == question)
+  @listed.any(entry => entry.is_open() and entry.question == question)
 }
 
 // It goes in front, so that those that are over stay last.
 fn OutbreakList.add(edit self, take new: Outbreak) {
-  if @outbreaks.size == max_outbreaks {
+  if @listed.size == max_outbreaks {
     @has_left_out = true
-    if @outbreaks[max_outbreaks - 1].is_open() { return }
-    _ = @outbreaks.pop()
+    if @listed[max_outbreaks - 1].is_open() { return }
+    _ = @listed.pop()
   }
 
-  @outbreaks.insert(0, new)
+  @listed.insert(0, new)
 }
 
 fn OutbreakList.sort(edit self) {
-  @outbreaks.sort_by(listed => (not listed.is_open(), -listed.began.micros(), listed.question[..]))
+  @listed.sort_by(entry => (not entry.is_open(), -entry.began.micros(), entry.question[..]))
 }

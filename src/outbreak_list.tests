@@ -21,7 +21,7 @@ fn Site.add_slices(edit self, slices: [Str]) {
 
 // Each outbreak's question, the second when it began, and whether it's open.
 fn Site.listed(self) -> List<(Text, Int, Bool)> {
-  @list.outbreaks.map(listed => (listed.question, listed.began.seconds(), listed.is_open()))
+  @list.listed.map(entry => (entry.question, entry.began.seconds(), entry.is_open()))
 }
 
 // Three views of each of the questions from `q{first}` to `q{last}`.

@@ -5,6 +5,7 @@ part tally_proof
 import ./board { Board, Settings, View, before_all_slices }
 import ./clock_check { ClockCheck }
 import ./follower { Line }
+import ./outbreak_list { OutbreakList }
 import ./page_view { PageView }
 import ./reading { Entry, Reading, counted_views }
 
@@ -19,6 +20,8 @@ spec data Position { at: Int }
 pub type Tally {
   pub readonly board: Board,
   pub readonly skipped: Skipped = Skipped {},
+  // A recount leaves these as they are.
+  pub readonly outbreaks: OutbreakList = OutbreakList.new(),
   // The marks of the board's slices. A recount begins at the first.
   marks: Deque<Mark> = Deque(),
   clock_check: ClockCheck = ClockCheck.new(),
@@ -85,7 +88,18 @@ fn Tally.add_view(edit self, offset: Size, view: PageView, now: Moment) {
   claim @board.settings == old @board.settings and identical(@board.pins, old @board.pins)
   claim @reading == (old @reading).after(entry_for(offset, view, now, @board.settings))
 
-  if @clock_check.is_ahead(offset, view.time, now) {
+  is_first_reading = offset >= @clock_check.checked_to
+  is_ahead = @clock_check.is_ahead(offset, view.time, now)
+
+  // A view that's read again has had its check.
+  if @board.settings.outbreak_gain is some(min_gain)
+      and is_first_reading
+      and not is_ahead
+      and @board.is_moved_by(view.time) {
+    @outbreaks.check(@board, min_gain)
+  }
+
+  if is_ahead {
     @skipped.in_the_future += 1
   } else if not @board.add(view.time, view.question) {
     @skipped.too_old += 1
