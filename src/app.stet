@@ -1,6 +1,7 @@
 // The state of the interface: the snapshot on show, the order of its rows, and the selection.
 import ./chart { Row }
 import ./feed { Feed, Snapshot }
+import ./outbreak { Outbreak }
 
 // `rising` lists only the rising questions, by how much they've surely gained.
 pub type Order = busiest | rising
@@ -41,6 +42,13 @@ pub fn App.row(self, at: Size) -> read Row? { @snapshot.chart.rows[try @listing.
 pub fn App.rows(self, from: Size, to: Size) -> List<Row> {
   @listing.first_items(to)[from..].map(at => @snapshot.chart.rows[at])
 }
+
+// Whether the user has asked for outbreaks.
+pub fn App.has_outbreak_list(self) -> Bool { @feed.tally.board.settings.outbreak_gain is not none }
+
+pub fn App.outbreaks(self) -> [Outbreak] { @feed.tally.outbreaks.listed }
+
+pub fn App.new_outbreak_count(self) -> Size { @outbreaks().size }
 
 pub fn App.refresh(edit self, now: Moment) {
   snapshot = @feed.poll(now) catch e {

@@ -8,7 +8,7 @@ import screen_io { ScreenIo }
 import terminal
 import extra/term_ui as ui
 import ./app { App }
-import ./board { Settings, SliceLength, WindowSize }
+import ./board { MinGain, Settings, SliceLength, WindowSize }
 import ./feed { Feed }
 import ./view
 
@@ -20,6 +20,7 @@ data Options {
   slice: SliceLength = 30s,  // the length of a time slice
   window: WindowSize = 10,   // compare the latest N slices with the N before them
   rotated: Bool,             // a file that takes FILE's name carries on from the one before
+  outbreak: MinGain?,        // remember each question that doubles and gains at least N views
 }
   where window <= counters / 2,
     "--counters must be at least twice --window, so that each slice has one"
@@ -49,6 +50,7 @@ fn main() -> u8 {
     max_counters: options.counters,
     slice_length: options.slice,
     slices_per_window: options.window,
+    outbreak_gain: options.outbreak,
   }
 
   feed = Feed.open(options.file.path(), settings, is_rotated: options.rotated) catch e {

@@ -2,6 +2,7 @@
 import sockets { FakeSignals }
 import system { FakeDisk, FakeEnv, FakeLog, FakeStdin, FakeStdout }
 import unix { FakeTerminal }
+import extra/tui
 
 fn disk_with_views() -> FakeDisk {
   var disk = FakeDisk.new()
@@ -32,6 +33,18 @@ test "the options set the limit and the windows" {
   expect main() == 0
   expect Stdout.out.contains("of 77 counters")
   expect Stdout.out.contains("Recent 00:01:24–00:01:40, earlier 00:01:03–00:01:24")
+}
+
+test "--outbreak sets the gain that an outbreak needs" {
+  run_as_written()
+  (gain, counts) = each(("3", "1 open, 1 new"), ("4", "0 open, 0 new"))
+  Fs.files["views.log"] = copy "0 a\n30 b\n30 b\n30 b\n60 a\n".bytes
+  Env.arguments = ["views.log", "--window", "1", "--outbreak", gain]
+  Stdin.after(2s, "q")
+  expect main() == 0
+  var pane = tui.Pane.new(80, 24, 0)
+  _ = pane.push(Stdout.out.cut_bytes("\x1b[?1049l").0)
+  expect pane.frame(0).text().contains("Outbreaks: {counts}")
 }
 
 test "Ctrl-C isn't a success" {
@@ -65,6 +78,9 @@ test "settings that can't work are refused" {
     ("--window", "5001"),
     ("--slice", "0s"),
     ("--slice", "1500ms"),
+    ("--outbreak", "0"),
+    ("--outbreak", "-1"),
+    ("--outbreak", "1.5"),
   )
   Env.arguments = ["views.log", option, value]
   expect main() == 2 and Log.lines.any(line => line.contains(option))

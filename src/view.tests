@@ -685,3 +685,58 @@ test "a file isn't called empty before it has been read" {
   first_frame = screen.render().text()
   expect first_frame.contains("reading 0%") and not first_frame.contains("No views yet")
 }
+
+const spike = steady_views + views(1031, "b b b")
+
+// This is `--slice 10s --window 2 --outbreak 3`.
+fn Screen.for_outbreaks(
+  contents: Str,
+  counters: Size = 10_000,
+  is_rotated: Bool = false,
+) -> Screen {
+  settings = Settings {
+    max_counters: counters,
+    slice_length: 10s,
+    slices_per_window: 2,
+    outbreak_gain: 3,
+  }
+
+  var screen = Screen.with_settings(settings, contents, (80, 24), is_rotated)
+  screen.now = Moment.from_seconds(1_800_000_000)
+  _ = screen.lines()
+  screen
+}
+
+fn Screen.outbreak_line(edit self) -> Text? {
+  @lines().first_where(line => line.starts_with("Outbreaks"))
+}
+
+test "every list counts the outbreaks, even an empty one" {
+  var screen = Screen.for_outbreaks("")
+  screen.press(each("", "r"))
+  expect screen.outbreak_line() == "Outbreaks: 0 open, 0 new"
+  append(spike)
+  expect screen.outbreak_line() == "Outbreaks: 0 open, 0 new"
+  append("1040 a\n")
+  expect screen.outbreak_line() == "Outbreaks: 1 open, 1 new"
+  append("1050 a\n1060 a\n")
+  expect screen.outbreak_line() == "Outbreaks: 0 open, 1 new"
+}
+
+test "nothing is recorded without a doubling, after a gap, or for too small a gain" {
+  var screen = Screen.for_outbreaks(
+    each(
+      "1000 c\n".repeat(4) + steady_views + "1031 c\n".repeat(7) + "1040 a\n",
+      "1000 a\n1020 a\n" + views(1030, "b b b") + "1040 a\n",
+      steady_views + views(1031, "b b") + "1040 a\n",
+    )
+  )
+  expect screen.outbreak_line() == "Outbreaks: 0 open, 0 new"
+}
+
+test "without --outbreak there's no line, and o does nothing" {
+  var screen = Screen.of_two_slices(spike + "1040 a\n")
+  before = screen.lines()
+  screen.press("o")
+  expect screen.lines() == before and not before.join("").lower_ascii().contains("outbreak")
+}
