@@ -18,6 +18,11 @@ pub type App {
   pub selected: Size = 0,
   // The rows on show, as positions in the snapshot's chart.
   listing: List<Size> = [],
+  // The outbreak list takes the place of the rows, which keep their order and their selection.
+  pub readonly is_showing_outbreaks: Bool = false,
+  pub selected_outbreak: Size = 0,
+  // When the newest outbreak that has been on screen began.
+  seen_to: Moment? = none,
 }
   // Each row is listed once, unless the user has asked for only the rising ones.
   claim lists_each_once(@listing, @snapshot.chart.rows, @order)
@@ -48,9 +53,42 @@ pub fn App.has_outbreak_list(self) -> Bool { @feed.tally.board.settings.outbreak
 
 pub fn App.outbreaks(self) -> [Outbreak] { @feed.tally.outbreaks.listed }
 
-pub fn App.new_outbreak_count(self) -> Size { @outbreaks().size }
+pub fn App.new_outbreak_count(self) -> Size {
+  seen_to = @seen_to else return @outbreaks().size
+  @outbreaks().count(entry => entry.began > seen_to)
+}
 
+pub fn App.selected_question(self) -> Text? {
+  if @is_showing_outbreaks {
+    @outbreaks().get(@selected_outbreak)?.question
+  } else {
+    @row(@selected)?.question
+  }
+}
+
+pub fn App.is_pinned(self, question: Str) -> Bool { @feed.tally.board.pins.has(question) }
+
+// The selection goes with its outbreak, except on the top row, as it does in `show`.
 pub fn App.refresh(edit self, now: Moment) {
+  followed = if @selected_outbreak > 0 { copy @outbreaks().get(@selected_outbreak) } else { none }
+  @poll(now)
+  if followed is some(was) {
+    @selected_outbreak = @outbreaks()
+        .find_where(entry => entry.began == was.began and entry.question == was.question)
+      else min(@selected_outbreak, max(@outbreaks().size - 1, 0))
+  }
+
+  @update_seen()
+}
+
+// A list that has been emptied starts afresh, since a new file's times may be earlier.
+fn App.update_seen(edit self) {
+  if @is_showing_outbreaks or @outbreaks().is_empty() {
+    @seen_to = @outbreaks().map(entry => entry.began).max()
+  }
+}
+
+fn App.poll(edit self, now: Moment) {
   snapshot = @feed.poll(now) catch e {
     @problem = "{e}"
     return
@@ -61,17 +99,23 @@ pub fn App.refresh(edit self, now: Moment) {
 }
 
 pub fn App.toggle_pin(edit self, now: Moment) {
-  row = @row(@selected) else return
-  @is_refusing_pin = not @feed.toggle_pin(row.question)
+  question = @selected_question() else return
+  @is_refusing_pin = not @feed.toggle_pin(question)
   @refresh(now)
 }
 
-pub fn App.switch_order(edit self) {
-  @order = match @order {
-    :busiest => :rising
-    :rising => :busiest
-  }
+pub fn App.toggle_outbreaks(edit self) {
+  @is_showing_outbreaks = not @is_showing_outbreaks
+  @selected_outbreak = 0
+  @update_seen()
+}
 
+pub fn App.is_showing_rising(self) -> Bool { @order is :rising and not @is_showing_outbreaks }
+
+// Goes from the rising list to the whole one, and from any other to the rising list.
+pub fn App.switch_order(edit self) {
+  @order = if @is_showing_rising() { :busiest } else { :rising }
+  @is_showing_outbreaks = false
   @listing = arrange(@snapshot.chart.rows, @order)
   @selected = 0
 }

@@ -46,6 +46,13 @@ pub fn rows(lines: [Text]) -> List<ShownRow> {
   })
 }
 
+// The lines from the outbreak list's header to the next blank one.
+pub fn outbreak_rows(lines: [Text]) -> List<Text> {
+  header = lines.find("Question Began Before Peak State") else return []
+  below = lines[header + 1..]
+  below[..below.find("") else panic("the table fills the screen")]
+}
+
 // The most views that a question with no counter is said to have. Silence means that it has none.
 pub fn unlisted_ceiling(lines: [Text]) -> Int {
   rest = lines.filter_map(line => line.strip_prefix("A question with no counter had at most "))

@@ -3,6 +3,7 @@ import extra/term_ui as ui
 import extra/tui { Run, Style }
 import ./app { App }
 import ./details
+import ./outbreak_table
 import ./question_table
 import ./words
 
@@ -24,7 +25,9 @@ pub fn show(edit app: App, now: Moment) {
   if ui.every("poll", if has_backlog { 1ms } else { poll_interval }) { app.refresh(now) }
 
   heading(app, now)
-  if app.row_count() > 0 {
+  if app.is_showing_outbreaks {
+    outbreak_list(edit app)
+  } else if app.row_count() > 0 {
     ui.with_size((width, height) => {
       question_table.show(edit app)
       if height >= min_rows_for_details { details.show(app, width) }
@@ -45,18 +48,35 @@ pub fn show(edit app: App, now: Moment) {
   keys(edit app, now)
 }
 
+fn outbreak_list(edit app: App) {
+  if app.outbreaks().is_empty() {
+    ui.text("\nNo outbreak recorded.", align: :center)
+    ui.spacer()
+  } else {
+    outbreak_table.show(edit app)
+  }
+}
+
 fn keys(edit app: App, now: Moment) {
   // The row's own mark is out of date until the recount is over.
-  is_pinned = app.row(app.selected) is some(row) and app.feed.tally.board.pins.has(row.question)
+  is_pinned = app.selected_question() is some(question) and app.is_pinned(question)
   if ui.is_pressed(:char('p'), help: if is_pinned { "unpin" } else { "pin, to count exactly" }) {
     app.toggle_pin(now)
   }
 
   if ui.is_pressed(
     :char('r'),
-    help: if app.order is :rising { "show all" } else { "show rising" },
+    help: if app.is_showing_rising() { "show all" } else { "show rising" },
   ) {
     app.switch_order()
+  }
+
+  if app.has_outbreak_list()
+      and ui.is_pressed(
+        :char('o'),
+        help: if app.is_showing_outbreaks { "back" } else { "outbreaks" },
+      ) {
+    app.toggle_outbreaks()
   }
 
   if ui.is_pressed(:char('q'), help: "quit") { ui.quit() }

@@ -740,3 +740,143 @@ test "without --outbreak there's no line, and o does nothing" {
   screen.press("o")
   expect screen.lines() == before and not before.join("").lower_ascii().contains("outbreak")
 }
+
+// Opens the outbreak list, and goes back.
+fn Screen.outbreaks(edit self) -> List<Text> {
+  @press("o")
+  rows = screen_text.outbreak_rows(@lines())
+  @press("o")
+  rows
+}
+
+test "an outbreak is recorded, goes on, ends, is pinned and breaks out anew" {
+  var screen = Screen.for_outbreaks(spike)
+  screen.press("o")
+  expect screen.lines().has("No outbreak recorded.")
+  expect screen.outbreak_line() == "Outbreaks: 0 open, 0 new"
+  screen.press("o")
+  append("1040 a\n")
+  expect screen.outbreak_line() == "Outbreaks: 1 open, 1 new"
+  expect screen.outbreaks() == ["b 00:17:20 0 3 going on"]
+  expect screen.outbreak_line() == "Outbreaks: 1 open, 0 new"
+
+  append(views(1041, "b b b b") + "1050 a\n" + views(1051, "b b") + "1060 a\n1061 b\n1070 a\n")
+  expect screen.lines().has("2 b 1 6 not rising")
+  expect screen.outbreaks() == ["b 00:17:20 0 7 going on"]
+  append("1080 a\n1090 a\n")
+  over = "b 00:17:20 0 7 over 00:18:00"
+  expect screen.outbreaks() == [over] and screen.rows() == ["1 a 2 2 not rising"]
+
+  screen.press("op")
+  expect screen_text.outbreak_rows(screen.lines()) == ["◆ {over}"]
+  expect screen.lines().any(line => line.starts_with("p unpin"))
+  screen.press("o")
+  expect screen.outbreak_line() == "Outbreaks: 0 open, 0 new"
+  expect screen.rows()[0] == "◆ 2 b 0 1 not rising"
+  append(views(1091, "b b b b") + "1100 a\n")
+  expect screen.outbreaks() == ["◆ b 00:18:20 1 4 going on", "◆ {over}"]
+}
+
+test "a backlog gives the outbreak that following the file did" {
+  var screen = Screen.for_outbreaks(
+    spike
+      + "1040 a\n"
+      + views(1041, "b b b b")
+      + "1050 a\n"
+      + views(1051, "b b")
+      + "1060 a\n1061 b\n1070 a\n1080 a\n1090 a\n"
+  )
+  expect screen.outbreak_line() == "Outbreaks: 0 open, 1 new"
+  expect screen.outbreaks() == ["b 00:17:20 0 7 over 00:18:00"]
+}
+
+test "a question that has just doubled breaks out" {
+  var screen =
+    Screen.for_outbreaks("1000 c\n".repeat(4) + steady_views + "1031 c\n".repeat(8) + "1040 a\n")
+  expect screen.outbreaks() == ["c 00:17:20 4 8 going on"]
+}
+
+test "an outbreak isn't over while a recent slice is empty" {
+  var screen = Screen.for_outbreaks(spike + "1040 a\n1100 a\n")
+  expect screen.outbreaks() == ["b 00:17:20 0 3 going on"]
+  append("1110 a\n")
+  expect screen.outbreaks() == ["b 00:17:20 0 3 unclear"]
+  append("1120 a\n")
+  expect screen.outbreaks() == ["b 00:17:20 0 3 over 00:18:40"]
+}
+
+test "an outbreak is followed after its question has lost its counter" {
+  var screen = Screen.for_outbreaks(spike + "1040 a\n", counters: 4)
+  expect screen.outbreaks() == ["b 00:17:20 0 3–4 going on"]
+  append(views(1050, "c d e f g h") + "1060 a\n")
+  expect screen.outbreaks() == ["b 00:17:20 0 3–5 unclear"]
+  append("1070 a\n1080 a\n")
+  expect screen.outbreaks() == ["b 00:17:20 0 3–5 over 00:18:00"]
+
+  screen.press("op")
+  expect screen.lines().any(line => line.starts_with("No counter is free"))
+  expect screen_text.outbreak_rows(screen.lines()) == ["b 00:17:20 0 3–5 over 00:18:00"]
+}
+
+test "a rotation keeps the outbreaks only with --rotated" {
+  is_rotated = each(true, false)
+  var screen = Screen.for_outbreaks(spike + "1040 a\n", is_rotated: is_rotated)
+  rotate("1050 a\n")
+  if is_rotated {
+    expect screen.outbreaks() == ["b 00:17:20 0 3 going on"]
+  } else {
+    expect screen.outbreak_line() == "Outbreaks: 0 open, 0 new"
+    expect screen.notes()[0].starts_with("The file was replaced")
+  }
+}
+
+test "a replaced file's outbreaks are new, though the same ones were seen before" {
+  var screen = Screen.for_outbreaks(spike + "1040 a\n")
+  _ = screen.outbreaks()
+  rotate(spike + "1040 a\n")
+  expect screen.outbreak_line() == "Outbreaks: 0 open, 0 new"
+  expect screen.outbreak_line() == "Outbreaks: 1 open, 1 new"
+}
+
+test "the list has room for 100, and says so when some are left out" {
+  var contents: Text = steady_views
+  for number in 1..=101 { contents.add("1031 q{number.zero_pad(3)}\n".repeat(3)) }
+  var screen = Screen.for_outbreaks(contents + "1040 a\n")
+  expect screen.outbreak_line() == "Outbreaks: 100 open, 100 new, some left out"
+  screen.press("o")
+  for number in 1..=101 {
+    expect screen.selected_question() == "q{min(number, 100).zero_pad(3)}"
+    screen.press(down)
+  }
+}
+
+test "o goes back to the list that it left, and r goes from it to the rising list" {
+  var screen = Screen.for_outbreaks(spike + views(1031, "qa qa qa qa") + "1040 a\n")
+  _ = screen.outbreaks()
+  screen.press("r")
+  rising = screen.lines()
+  screen.press(each("", "r") + down)
+  (before, selection) = (screen.lines(), screen.selection())
+  screen.press("oo")
+  expect screen.lines() == before and screen.selection() == selection
+  screen.press("or")
+  expect screen.lines() == rising
+}
+
+test "the selection stays with its outbreak, except on the top row, and none is new on screen" {
+  var screen = Screen.for_outbreaks(spike + views(1031, "qa qa qa") + "1040 a\n")
+  (keys, expected) = each(("o", "b 00:17:50"), ("o" + down, "qa 00:17:20"))
+  screen.press(keys)
+  append("1050 a\n1060 a\n" + views(1061, "b b b b b b qa qa qa qa qa qa") + "1070 a\n")
+  expect screen.outbreak_line() == "Outbreaks: 2 open, 0 new"
+  expect screen.selection().words().list().join(" ").starts_with(expected)
+  screen.press("o")
+  expect screen.outbreak_line() == "Outbreaks: 2 open, 0 new"
+}
+
+test "an outbreak's times have their dates once they're a day old" {
+  var screen = Screen.for_outbreaks(spike + "1040 a\n1050 a\n1060 a\n{86_400 + 1039} a\n")
+  expect screen.outbreaks() == ["b 00:17:20 0 3 over 00:17:40"]
+  append("{86_400 + 1060} a\n")
+  expect screen.outbreaks() == ["b 1970-01-01 00:17:20 0 3 over 1970-01-01 00:17:40"]
+}

@@ -3,6 +3,7 @@ import time
 import ./board { Coverage }
 import ./chart { Row, Trend }
 import ./feed { Times }
+import ./outbreak { State }
 import ./ranks { Rank }
 import ./summary { Range }
 import ./tally { Skipped }
@@ -62,6 +63,23 @@ fn needs_date(moment: Moment, seen_from: Moment) -> Bool {
   not 0 <= seen_from.seconds() - moment.seconds() < 24h.seconds()
 }
 
+// With nothing to see it from, a time always has its date.
+pub fn when(moment: Moment, seen_from: Moment?) -> Text {
+  if seen_from is some(later) and not needs_date(moment, later) {
+    clock(moment)
+  } else {
+    dated(moment)
+  }
+}
+
+pub fn state(of_outbreak: State, seen_from: Moment?) -> Text {
+  match of_outbreak {
+    :going_on => "going on"
+    :unclear => "unclear"
+    :over(moment) => "over {when(moment, seen_from)}"
+  }
+}
+
 // The heading's lines about the two windows.
 pub fn windows(times: Times) -> List<Text> {
   Times { earlier_start: start, recent_start: split, latest_view: end } = times
@@ -74,8 +92,7 @@ pub fn windows(times: Times) -> List<Text> {
 }
 
 pub fn replaced(moment: Moment, now: Moment) -> Text {
-  when = if needs_date(moment, now) { dated(moment) } else { clock(moment) }
-  "The file was replaced at {when} UTC, so counting started again."
+  "The file was replaced at {when(moment, now)} UTC, so counting started again."
 }
 
 // Rounds down to the largest unit that fits twice.
