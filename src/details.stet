@@ -1,4 +1,5 @@
-// A panel about the selected question: its views in each slice, and its rank and trend in words.
+// A panel about the selected question: its views in each slice, and its rank and trend in words. In
+// the outbreak list, it's about the selected outbreak.
 import printf
 import unicode
 import extra/term_ui as ui
@@ -17,9 +18,20 @@ const eighths = [" ", "▁", "▂", "▃", "▄", "▅", "▆", "▇", "█"]
 
 pub fn show(app: App, width: Size) {
   row = app.row(app.selected) else return
+  panel(row.question, width, () => history_and_sentences(app, row, width))
+}
 
-  // The question is the panel's title if it fits there.
-  question = printf.replace_control_chars(row.question)
+pub fn show_outbreak(app: App, width: Size) {
+  entry = app.outbreaks().get(app.selected_outbreak) else return
+  panel(entry.question, width, () => {
+    ui.text(words.began_sentence(entry))
+    ui.text(words.state_sentence(entry.state))
+  })
+}
+
+// The question is the panel's title if it fits there.
+fn panel(raw_question: Str, width: Size, contents: fn()) {
+  question = printf.replace_control_chars(raw_question)
   room = width - border_width
   is_long = unicode.display_width(question) > room
   ui.panel(if is_long { "" } else { question }, padding: (1, 0), () => {
@@ -27,7 +39,7 @@ pub fn show(app: App, width: Size) {
       for line in wrap(question, room) { ui.label(line) }
     }
 
-    history_and_sentences(app, row, width)
+    contents()
   })
 }
 

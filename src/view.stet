@@ -53,7 +53,10 @@ fn outbreak_list(edit app: App) {
     ui.text("\nNo outbreak recorded.", align: :center)
     ui.spacer()
   } else {
-    outbreak_table.show(edit app)
+    ui.with_size((width, height) => {
+      outbreak_table.show(edit app)
+      if height >= min_rows_for_details { details.show_outbreak(app, width) }
+    })
   }
 }
 

@@ -880,3 +880,46 @@ test "an outbreak's times have their dates once they're a day old" {
   append("{86_400 + 1060} a\n")
   expect screen.outbreaks() == ["b 1970-01-01 00:17:20 0 3 over 1970-01-01 00:17:40"]
 }
+
+test "the panel gives the selected outbreak's bar, and its times with their dates" {
+  var screen =
+    Screen.for_outbreaks("1000 c\n".repeat(4) + spike + "1031 c\n".repeat(1200) + "1040 a\n")
+  screen.press("o")
+  expect screen_text.panel(screen.lines()) == [
+    "b",
+    "Began 1970-01-01 00:17:20 UTC. Its bar is 3 recent views.",
+    "Going on: it surely reached its bar at the last check.",
+  ]
+
+  screen.press(down)
+  append("1060 a\n1070 a\n")
+  expect screen_text.panel(screen.lines()) == [
+    "c",
+    "Began 1970-01-01 00:17:20 UTC. Its bar is 8 recent views.",
+    "Unclear: the last check couldn't tell whether it reached its bar.",
+  ]
+
+  append("1080 a\n")
+  expect screen_text.panel(screen.lines()).last()
+    == "Over 1970-01-01 00:18:00 UTC, when it was surely below its bar."
+}
+
+test "the outbreak panel shows a long question whole, and no question can send codes" {
+  question = "<\x1b[2J{"x".repeat(290)}>"
+  var screen =
+    Screen.for_outbreaks(steady_views + views(1031, "{question} ".repeat(3)) + "1040 a\n")
+  screen.press("o")
+  lines = screen.lines()
+  expect lines[3].starts_with("<\u{fffd}[2Jx") and lines[3].ends_with("x… 00:17:20 0 3 going on")
+  expect lines.join("")
+    .replace(" ", "")
+    .replace("│", "")
+    .contains(question.replace("\x1b", "\u{fffd}"))
+}
+
+test "the outbreak list can be drawn on a screen of any size" {
+  var screen = Screen.for_outbreaks(spike + views(1031, "世界 世界 世界") + "1040 a\n")
+  screen.session.resize((each(0, 1, 7, 30, 59, 300), each(0, 1, 4, 19, 60)))
+  screen.press("o" + down + "pq")
+  expect screen.session.has_quit()
+}

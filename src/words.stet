@@ -3,7 +3,7 @@ import time
 import ./board { Coverage }
 import ./chart { Row, Trend }
 import ./feed { Times }
-import ./outbreak { State }
+import ./outbreak { Outbreak, State }
 import ./ranks { Rank }
 import ./summary { Range }
 import ./tally { Skipped }
@@ -77,6 +77,19 @@ pub fn state(of_outbreak: State, seen_from: Moment?) -> Text {
     :going_on => "going on"
     :unclear => "unclear"
     :over(moment) => "over {when(moment, seen_from)}"
+  }
+}
+
+pub fn began_sentence(entry: Outbreak) -> Text {
+  bar = entry.bar.with_noun("recent view", "recent views")
+  "Began {dated(entry.began)} UTC. Its bar is {bar}."
+}
+
+pub fn state_sentence(of_outbreak: State) -> Text {
+  match of_outbreak {
+    :going_on => "Going on: it surely reached its bar at the last check."
+    :unclear => "Unclear: the last check couldn't tell whether it reached its bar."
+    :over(moment) => "Over {dated(moment)} UTC, when it was surely below its bar."
   }
 }
 
