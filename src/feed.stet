@@ -11,6 +11,9 @@ import ./tally { Skipped, Tally }
 // This takes about as long as a frame.
 const bytes_per_poll = 2 << 20
 
+// Every line can make a check for outbreaks, so bytes don't bound the time that those take.
+const check_time_per_poll = 20ms
+
 // The earlier window runs up to `recent_start`, and the recent one from there to `latest_view`.
 pub data Times { earlier_start: Moment, recent_start: Moment, latest_view: Moment }
 
@@ -29,8 +32,8 @@ pub type Feed {
   pub readonly restarted: Moment? = none,
   log: LogFiles,
   round: Round? = none,
-  // Where the log has to go back to, because the pins have changed.
-  recount_from: Size? = none,
+  // Where the log has to go back to, because the pins have changed or checks used up a poll's time.
+  rewind_to: Size? = none,
   needs_snapshot: Bool = true,
 }
 
@@ -44,7 +47,12 @@ pub fn Feed.open(
 }
 
 // Returns a snapshot if there's something new to show. After a failure, it can be called again.
-pub fn Feed.poll(edit self, now: Moment, max_bytes: Size = bytes_per_poll) -> Snapshot? {
+pub fn Feed.poll(
+  edit self,
+  now: Moment,
+  max_bytes: Size = bytes_per_poll,
+  max_check_time: Duration = check_time_per_poll,
+) -> Snapshot? {
   claim @tally.board.settings == old @tally.board.settings
   claim @tally.board.pins == old @tally.board.pins
   claim @restarted == now or (old @tally.reading.entries).is_prefix_of(@tally.reading.entries)
@@ -58,23 +66,36 @@ pub fn Feed.poll(edit self, now: Moment, max_bytes: Size = bytes_per_poll) -> Sn
         and if @tally.reading.is_in_step { @tally.reading.is_on(@tally.board) })
   }
 
-  if @log.is_replaced(@recount_from else @log.offset()) { return @restart(now) }
+  if @log.is_replaced(@next_offset()) { return @restart(now) }
   @log.follow_rotation()
 
-  if @recount_from is some(offset) {
+  if @rewind_to is some(offset) {
     @log.rewind(offset)
-    @recount_from = none
+    @rewind_to = none
   }
 
   round = @round else Round { start: @log.offset(), end: @log.size() }
   @round = round
   pause_at = @log.offset() + max_bytes
+  deadline = Clock.monotonic() + max_check_time
+  var is_out_of_time = false
   while @log.offset() < round.end {
     invariant (old @tally.reading.entries).is_prefix_of(@tally.reading.entries)
 
     if @log.offset() >= pause_at { return none }
     @needs_snapshot = true
-    if not @log.read_chunk(line => @tally.add_line(line, now)) {
+    has_read = @log.read_chunk(line => {
+      // The rest of the chunk is left for the next poll, from the first line that has an offset.
+      if is_out_of_time and @rewind_to is none { @rewind_to = line?.offset }
+      if @rewind_to is not none { return }
+
+      checks = @tally.outbreaks.check_count
+      @tally.add_line(line, now)
+      if @tally.outbreaks.check_count > checks { is_out_of_time = Clock.monotonic() >= deadline }
+    })
+
+    if @rewind_to is not none { return none }
+    if not has_read {
       @round = none  // The file has changed under this round, and the next poll will find out how.
       return none
     }
@@ -87,6 +108,9 @@ pub fn Feed.poll(edit self, now: Moment, max_bytes: Size = bytes_per_poll) -> Sn
   @log.forget_before(@tally.recount_start())
   if replace(edit @needs_snapshot, false) { @snapshot() } else { none }
 }
+
+// Where the next poll reads from.
+fn Feed.next_offset(self) -> Size { @rewind_to else @log.offset() }
 
 // The new file may repeat or leave out views of the old one, so none of the counts can be kept.
 fn Feed.restart(edit self, now: Moment) -> Snapshot {
@@ -112,7 +136,7 @@ pub fn Feed.toggle_pin(edit self, question: Str) -> Bool {
   if pins.has(question) { _ = pins.swap_remove(question) } else { pins.add(question) }
   if pins.size > @tally.board.settings.max_pins() { return false }
 
-  @recount_from = @tally.rewind(pins)
+  @rewind_to = @tally.rewind(pins)
   @round = none
   @needs_snapshot = true
   true
@@ -121,8 +145,8 @@ pub fn Feed.toggle_pin(edit self, question: Str) -> Bool {
 // How much of this round has been read, or none if the last snapshot is up to date.
 pub fn Feed.percent_read(self) -> Int? {
   round = @round else return if @needs_snapshot { 0 } else { none }
-  if round.end <= @log.offset() { return none }
-  100 * (@log.offset() - round.start) / (round.end - round.start)
+  if round.end <= @next_offset() { return none }
+  100 * (@next_offset() - round.start) / (round.end - round.start)
 }
 
 // A question's views in each slice, oldest first. It's none while the board is ahead of or behind

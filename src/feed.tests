@@ -339,3 +339,25 @@ test "it does so if reads fail in the middle of a rotation and a recount" {
 
   rotations.expect_unbroken()
 }
+
+const with_outbreaks = Settings { ..settings, max_counters: 12, outbreak_gain: 1 }
+
+test "a poll stops after a check once its time is up, and the next goes on from there" {
+  too_long = "x".repeat(70_000)
+  io.save(path, "100 a\n110 a\noops\n120 a\n{too_long}\n130 b\n130 b\n140 a\n140 a\n")
+  var feed = Feed.open(path, with_outbreaks), percents = List<Int>()
+  for checks in 1..=4 {
+    expect feed.poll(now, max_check_time: 0s) is none and feed.tally.outbreaks.check_count == checks
+    percents.push(feed.percent_read() else panic("the round is over"))
+  }
+
+  expect percents == [0, 99, 99, 99]
+  var unhurried = Feed.open(path, with_outbreaks)
+  expect feed.poll(now, max_check_time: 0s) == unhurried.next_snapshot()
+  expect feed.snapshot().skipped == Skipped { unreadable: 2 }
+}
+
+test "without --outbreak, a poll never stops for time" {
+  var feed = feed_of("100 a\n110 a\n120 a\n")
+  expect feed.poll(now, max_check_time: 0s) is not none
+}

@@ -9,12 +9,14 @@ pub type OutbreakList {
   pub readonly listed: List<Outbreak> = [],
   // Whether any has been pushed out, or has found no room.
   pub readonly has_left_out: Bool = false,
+  pub readonly check_count: Size = 0,
 }
 
 pub fn OutbreakList.new() -> OutbreakList { OutbreakList {} }
 
 // Checks the windows as they stand. This takes time for each counter and each slice.
 pub fn OutbreakList.check(edit self, board: Board, min_gain: MinGain) {
+  @check_count += 1
   can_begin = board.coverage() is :whole
   if not can_begin and not @listed.any(entry => entry.is_open()) { return }
 
