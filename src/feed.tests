@@ -1,4 +1,5 @@
 import io
+import random
 import system { FakeDisk }
 import ./summary { Range }
 
@@ -263,9 +264,9 @@ type RotationStep = other(Step) | rotate | reopen(Bool) | write_too_late
 
 type Rotations { feed: Feed, server: Server, latest: Int = 100 }
 
-fn Rotations.new() -> Rotations {
+fn Rotations.new(outbreak_gain: Int? = none) -> Rotations {
   for name in [path, unbroken_path] { io.save(name, "") }
-  feed = Feed.open(path, Settings { ..settings, max_counters: 12 }, is_rotated: true)
+  feed = Feed.open(path, Settings { ..settings, max_counters: 12, outbreak_gain }, is_rotated: true)
   Rotations { feed, server: Server { file: io.open_to_write(path) } }
 }
 
@@ -360,4 +361,70 @@ test "a poll stops after a check once its time is up, and the next goes on from 
 test "without --outbreak, a poll never stops for time" {
   var feed = feed_of("100 a\n110 a\n120 a\n")
   expect feed.poll(now, max_check_time: 0s) is not none
+}
+
+fn Feed.outbreaks(self) -> List<Text> {
+  @tally.outbreaks.listed.map(entry => {
+    "{entry.question} {entry.began} {entry.before} {entry.bar} {entry.peak} {entry.state}"
+  })
+}
+
+type HurriedStep = other(RotationStep) | next_slice(Question) | poll_one_check
+
+// Each pin is taken off again before the next poll, so it only makes a recount.
+fn Rotations.run_hurried(edit self, step: HurriedStep) {
+  match step {
+    :other(:other(:pin(question))) => {
+      before = @feed.outbreaks()
+      for _ in 0..2 {
+        expect @feed.toggle_pin("{question}") and @feed.outbreaks() == before
+      }
+    }
+    :other(other) => @run(other)
+    :next_slice(question) => @run(:other(:view(10, question)))
+    :poll_one_check => _ = @feed.poll(now, max_check_time: 0s)
+  }
+}
+
+fn Rotations.expect_same_outbreaks(edit self) {
+  @expect_unbroken()
+  var unbroken = Feed.open(unbroken_path, @feed.tally.board.settings)
+  _ = unbroken.poll(now, max_bytes: 1 << 40)
+  expect @feed.outbreaks() == unbroken.outbreaks()
+  expect @feed.tally.outbreaks.check_count == unbroken.tally.outbreaks.check_count
+}
+
+test "the same views give the same outbreaks, however they're read, rotated and recounted" (
+  steps: List<HurriedStep>,
+) {
+  var rotations = Rotations.new(outbreak_gain: 1)
+  for step in steps { rotations.run_hurried(step) }
+  rotations.expect_same_outbreaks()
+}
+
+test "they do on a long run too, with too few counters and failed reads" {
+  var rotations = Rotations.new(outbreak_gain: 1), rng = random.new(1)
+  for _ in 0..600 {
+    rotations.run_hurried(match rng.below(40) {
+      0 => :other(:rotate)
+      1 | 2 => :other(:reopen(true))
+      3 => :other(:other(:pin(1)))
+      4 => :other(:other(:padding))
+      5 | 6 => :poll_one_check
+      7 | 8 => :other(:other(:view(-rng.below(45), rng.below(5))))
+      9..=12 => :next_slice(rng.below(5))
+      else => :other(:other(:view(0, rng.below(1 + rotations.latest / 10 % 5))))
+    })
+  }
+
+  for question in 0..5 { rotations.run_hurried(:next_slice(question)) }
+  simulate(
+    () => for _ in 0..6 {
+      _ = rotations.feed.poll(now, max_check_time: 0s) catch _ { none }
+    }
+  )
+
+  rotations.expect_same_outbreaks()
+  expect rotations.feed.outbreaks().size >= 5
+  expect rotations.feed.tally.outbreaks.listed.any(entry => not entry.peak.is_exact())
 }

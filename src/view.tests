@@ -5,6 +5,7 @@ import system { FakeDisk }
 import ./board { Settings }
 import ./feed { Feed }
 import ./plain_count { PlainCount }
+import ./plain_outbreaks { PlainOutbreaks }
 import ./screen_text
 
 with Fs, Disk, FileInfo, FileControl = FakeDisk.new()
@@ -922,4 +923,79 @@ test "the outbreak list can be drawn on a screen of any size" {
   screen.session.resize((each(0, 1, 7, 30, 59, 300), each(0, 1, 4, 19, 60)))
   screen.press("o" + down + "pq")
   expect screen.session.has_quit()
+}
+
+type Jump = Int where -45 <= it <= 25
+type FewViews = Int where 1 <= it <= 8
+type OutbreakStep = view(Jump, Question, FewViews) | next_slice | pin | pin_outbreak | look
+
+// The real screen, with counters to spare, and a model of the outbreaks to compare it with.
+type OutbreakTrial { screen: Screen, model: PlainOutbreaks, latest: Int = 1000 }
+
+fn OutbreakTrial.new(slices_per_window: SlicesPerWindow, min_gain: FewViews) -> OutbreakTrial {
+  settings = Settings {
+    max_counters: 6000,
+    slice_length: 10s,
+    slices_per_window,
+    outbreak_gain: min_gain,
+  }
+
+  var screen = Screen.with_settings(settings, "", (80, 120))
+  screen.now = Moment.from_seconds(1_800_000_000)
+  var trial = OutbreakTrial { screen, model: PlainOutbreaks.new(slices_per_window, min_gain) }
+  for _ in 1..2 * slices_per_window { trial.view(10, 0, 1) }
+  trial
+}
+
+fn OutbreakTrial.view(edit self, jump: Int, question: Int, burst: Int) {
+  append("{@latest + jump} q{question}\n".repeat(burst))
+  @model.add(@latest + jump, "q{question}", burst)
+  @latest += max(jump, 0)
+}
+
+fn OutbreakTrial.run(edit self, step: OutbreakStep) {
+  match step {
+    :view(jump, question, burst) => @view(jump, question, burst)
+    :next_slice => @view(10, 0, 1)
+    :pin => @screen.press(down + "p")
+    :pin_outbreak => @look("p")
+    :look => @look("")
+  }
+}
+
+fn OutbreakTrial.look(edit self, keys: Str) {
+  expect @screen.outbreak_line() == @model.line()
+  @screen.press("o" + keys)
+  rows = screen_text.outbreak_rows(@screen.lines())
+  expect rows.map(row => copy row.trim_prefix("◆ ")) == @model.look()
+  @screen.press("o")
+}
+
+test "whatever is viewed and pinned, the outbreaks are those of a plain count" (
+  slices_per_window: SlicesPerWindow,
+  min_gain: FewViews,
+  steps: List<OutbreakStep>,
+) {
+  set_time_limit(120s)
+  var trial = OutbreakTrial.new(slices_per_window, min_gain)
+  for step in steps { trial.run(step) }
+  trial.run(:look)
+}
+
+test "they are on a long run too, in which the list overflows" {
+  set_time_limit(120s)
+  var trial = OutbreakTrial.new(each(1, 2, 3), 3), rng = random.new(1)
+  for _ in 0..60 {
+    trial.view(if rng.chance(0.1) { 20 } else { 10 }, 0, 1)
+    for _ in 0..rng.below(if rng.chance(0.2) { 500 } else { 40 }) {
+      trial.view(if rng.chance(0.1) { -rng.below(45) } else { 0 }, rng.below(300), 1 + rng.below(8))
+    }
+
+    if rng.chance(0.7) {
+      trial.run([OutbreakStep.pin, :pin_outbreak, :look][rng.below(3)])
+    }
+  }
+
+  trial.run(:look)
+  expect trial.model.pushed_out > 0 and trial.model.not_recorded > 0
 }
