@@ -129,6 +129,7 @@ pub fn Feed.toggle_pin(edit self, question: Str) -> Bool {
   }
 
   claim @tally.board.settings == was.settings
+  claim identical(@tally.outbreaks, old @tally.outbreaks)
   claim @tally.reading.entries == old @tally.reading.entries
     and @tally.reading.is_in_step == old @tally.reading.is_in_step
 

@@ -3,11 +3,12 @@ import ./board { Settings }
 fn between(low: Int, high: Int) -> Range { Range { low, high } }
 
 // Each window is two slices of ten seconds. `slices` has the views of each, from second 0 on.
-fn board_of(slices: [Str], counters_per_slice: Size = 9) -> Board {
+fn board_of(slices: [Str], counters_per_slice: Size = 9, min_gain: MinGain = 3) -> Board {
   var board = Board.new(Settings {
     max_counters: 4 * counters_per_slice,
     slice_length: 10s,
     slices_per_window: 2,
+    outbreak_gain: min_gain,
   })
 
   for at, questions in slices {
@@ -17,7 +18,8 @@ fn board_of(slices: [Str], counters_per_slice: Size = 9) -> Board {
   board
 }
 
-fn outbreak_of_b(board: Board, min_gain: MinGain = 3) -> Outbreak {
+fn outbreak_of_b(board: Board) -> Outbreak {
+  min_gain = board.settings.outbreak_gain else panic("the board doesn't look for outbreaks")
   Outbreak.begin("b", Check.of(board), board.merge(:earlier), min_gain)
     else panic("b didn't break out")
 }
@@ -30,11 +32,11 @@ test "a question breaks out only if it has surely doubled and gained enough" {
 }
 
 test "the bar is the top of the earlier range, doubled or plus the gain, whichever is more" {
-  board = board_of(["b", "b c", "a", "b b b b b b b"], counters_per_slice: 1)
-  outbreak = outbreak_of_b(board, 1)
+  (min_gain, bar) = each((1, 4), (5, 7))
+  outbreak = outbreak_of_b(board_of(["b", "b c", "a", "b b b b b b b"], 1, min_gain))
   expect outbreak.began == Moment.from_seconds(40) and outbreak.state == :going_on
   expect outbreak.before == between(1, 2) and outbreak.peak == between(7, 7)
-  expect outbreak.bar == 4 and outbreak_of_b(board, 5).bar == 7
+  expect outbreak.bar == bar
 }
 
 test "it goes on at the bar, and is over below it unless a recent slice is empty" {

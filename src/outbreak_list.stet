@@ -11,11 +11,45 @@ pub type OutbreakList {
   pub readonly has_left_out: Bool = false,
   pub readonly check_count: Size = 0,
 }
+  claim @listed.size <= 100
+
+// Whether this is what one check of `board` makes of `was`. Each outbreak has had that check or
+// begins at it, and none is lost unless it's over and the list says that some are left out.
+pub spec fn OutbreakList.follows(self, was: OutbreakList, board: Board) -> Bool {
+  @check_count == was.check_count + 1
+    and (every entry in @listed {
+      identical(entry.boards, [board]) or any before in was.listed { entry.follows(before, board) }
+    })
+    and (every before in was.listed {
+      (any entry in @listed { entry.follows(before, board) })
+        or (@has_left_out
+          and (before.state is :over(_) or board.true_count(before.question, :recent) < before.bar))
+    })
+}
 
 pub fn OutbreakList.new() -> OutbreakList { OutbreakList {} }
 
+spec fn stands_out(question: Text, board: Board, min_gain: Int) -> Bool {
+  earlier = board.true_count(question, :earlier) + board.most_doubt(:earlier)
+  board.can_judge_trends()
+    and board.true_count(question, :recent) - board.most_doubt(:recent)
+      >= max(2 * earlier, earlier + min_gain)
+}
+
 // Checks the windows as they stand. This takes time for each counter and each slice.
 pub fn OutbreakList.check(edit self, board: Board, min_gain: MinGain) {
+  proved require board.settings.outbreak_gain == min_gain
+  claim @follows(old self, board)
+
+  // A question that breaks out by more than the windows' doubts is never missed in silence.
+  claim every question: Text {
+    if stands_out(question, board, min_gain) {
+      @has_left_out
+        or (any entry in old @listed { entry.question == question and entry.state is not :over(_) })
+        or any entry in @listed { entry.question == question and entry.state is :going_on }
+    }
+  }
+
   @check_count += 1
   can_begin = board.coverage() is :whole
   if not can_begin and not @listed.any(entry => entry.is_open()) { return }
@@ -24,18 +58,95 @@ pub fn OutbreakList.check(edit self, board: Board, min_gain: MinGain) {
   check = Check.of(board)
   begun: List<Outbreak> = if can_begin { @begun_at(check, board, min_gain) } else { [] }
 
-  for edit entry in @listed { entry.update(check) }
+  @settle(check)
+  @admit(begun)
+}
+
+fn OutbreakList.settle(edit self, check: Check) {
+  claim @has_left_out == old @has_left_out and @check_count == old @check_count
+  claim every entry in @listed {
+    any before in old @listed { entry.follows(before, check.board) }
+  }
+
+  claim every before in old @listed {
+    any entry in @listed { entry.follows(before, check.board) }
+  }
+
+  for at in 0..@listed.size {
+    invariant @listed.size == (old @listed).size
+    invariant every i, entry in @listed {
+      if i < at {
+        entry.follows((old @listed)[i], check.board)
+      } else {
+        identical(entry, (old @listed)[i])
+      }
+    }
+
+    @listed[at].update(check)
+  }
+
   @sort()
-  for new in take begun { @add(new) }
+}
+
+fn OutbreakList.admit(edit self, begun: [Outbreak]) {
+  proved require every new in begun { new.state is :going_on }
+  claim @has_admitted(old self, begun)
+
+  for at, new in begun {
+    invariant @has_admitted(old self, begun[..at])
+
+    @add(new)
+  }
+
   @sort()
+}
+
+spec fn OutbreakList.has_admitted(self, was: OutbreakList, begun: [Outbreak]) -> Bool {
+  @check_count == was.check_count
+    and (@has_left_out or not was.has_left_out)
+    and (every entry in @listed { is_among(entry, was.listed) or is_among(entry, begun) })
+    and (every entry in was.listed {
+      is_among(entry, @listed) or (@has_left_out and entry.state is :over(_))
+    })
+    and every new in begun { is_among(new, @listed) or @has_left_out }
+}
+
+spec fn is_among(entry: Outbreak, entries: [Outbreak]) -> Bool {
+  any other in entries { identical(other, entry) }
 }
 
 // The biggest gain comes first, with ties by question.
 fn OutbreakList.begun_at(self, check: Check, board: Board, min_gain: MinGain) -> List<Outbreak> {
+  proved require identical(check.board, board) and check.recent.ceiling <= board.most_doubt(:recent)
+  proved require board.can_judge_trends() and board.settings.outbreak_gain == min_gain
+  claim every new in result { new.state is :going_on and identical(new.boards, [board]) }
+  claim every question: Text {
+    if stands_out(question, board, min_gain) {
+      (any entry in @listed { entry.question == question and entry.state is not :over(_) })
+        or any new in result { new.question == question }
+    }
+  }
+
   earlier = board.merge(:earlier)
-  var begun = check.recent.questions()
-    .filter_map(question => Outbreak.begin(question, check, earlier, min_gain))
-  begun.retain(new => not @has_open(new.question))
+  questions = check.recent.questions()
+  var begun = List<Outbreak>()
+  for at, question in questions {
+    invariant every new in begun { new.state is :going_on and identical(new.boards, [board]) }
+    invariant every done in questions[..at] {
+      if stands_out(done, board, min_gain) {
+        (any entry in @listed { entry.question == done and entry.state is not :over(_) })
+          or any new in begun { new.question == done }
+      }
+    }
+
+    new = Outbreak.begin(question, check, earlier, min_gain) else continue
+    if not @has_open(question) { begun.push(new) }
+  }
+
+  prove every question: Text {
+    if stands_out(question, board, min_gain) { questions.has(question) }
+  }
+
   begun.sort_by(new => (new.before.high - new.peak.low, new.question[..]))
   begun
 }
@@ -46,6 +157,8 @@ fn OutbreakList.has_open(self, question: Str) -> Bool {
 
 // It goes in front, so that those that are over stay last.
 fn OutbreakList.add(edit self, take new: Outbreak) {
+  claim @has_admitted(old self, [new])
+
   if @listed.size == max_outbreaks {
     @has_left_out = true
     if @listed[max_outbreaks - 1].is_open() { return }
@@ -56,5 +169,9 @@ fn OutbreakList.add(edit self, take new: Outbreak) {
 }
 
 fn OutbreakList.sort(edit self) {
+  claim @has_left_out == old @has_left_out and @check_count == old @check_count
+  claim every entry in @listed { is_among(entry, old @listed) }
+  claim every entry in old @listed { is_among(entry, @listed) }
+
   @listed.sort_by(entry => (not entry.is_open(), -entry.began.micros(), entry.question[..]))
 }

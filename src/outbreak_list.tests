@@ -4,7 +4,14 @@ import ./board { Settings }
 type Site { board: Board, list: OutbreakList = OutbreakList.new(), second: Int = 0 }
 
 fn Site.new(slices_per_window: Size = 1) -> Site {
-  Site { board: Board.new(Settings { max_counters: 6000, slice_length: 10s, slices_per_window }) }
+  Site {
+    board: Board.new(Settings {
+      max_counters: 6000,
+      slice_length: 10s,
+      slices_per_window,
+      outbreak_gain: 3,
+    }),
+  }
 }
 
 // Each slice also has a view of "steady".

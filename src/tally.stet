@@ -65,6 +65,16 @@ pub fn Tally.add_line(edit self, line: Line?, now: Moment) {
     @reading == old @reading
   }
 
+  // A line makes a check just if it's the first reading of a view that moves the windows on. The
+  // board then has all the views before it, however many recounts there have been.
+  claim if @reading.is_in_step {
+    if @board.settings.outbreak_gain is not none and moves_on(old @reading, @reading, old @board) {
+      @outbreaks.follows(old @outbreaks, old @board) and (old @reading).is_on(old @board)
+    } else {
+      identical(@outbreaks, old @outbreaks)
+    }
+  }
+
   some(Line { offset, bytes }) = line else return @skip_unreadable()
   if page_view.parse(bytes) is some(view) {
     @add_view(offset, view, now)
@@ -82,12 +92,29 @@ pub spec fn entry_for(offset: Int, view: PageView, now: Moment, settings: Settin
   }
 }
 
+// Whether the reading has gained a counted view that's after the board's windows, and isn't its
+// first.
+spec fn moves_on(before: Reading, after: Reading, board: Board) -> Bool {
+  after.entries.get(before.entries.size) is some(entry)
+    and entry.is_counted
+    and not board.views.is_empty()
+    and entry.view.slice >= board.first_slice + board.slices.size
+}
+
 fn Tally.skip_unreadable(edit self) { @skipped.unreadable += 1 }
 
 fn Tally.add_view(edit self, offset: Size, view: PageView, now: Moment) {
   claim @board.settings == old @board.settings and identical(@board.pins, old @board.pins)
   claim @reading == (old @reading).after(entry_for(offset, view, now, @board.settings))
+  claim if @reading.is_in_step {
+    if @board.settings.outbreak_gain is not none and moves_on(old @reading, @reading, old @board) {
+      @outbreaks.follows(old @outbreaks, old @board) and (old @reading).is_on(old @board)
+    } else {
+      identical(@outbreaks, old @outbreaks)
+    }
+  }
 
+  proof recount_is_whole(self)
   is_first_reading = offset >= @clock_check.checked_to
   is_ahead = @clock_check.is_ahead(offset, view.time, now)
 
@@ -152,6 +179,7 @@ pub fn Tally.recount_start(self) -> Size { @marks.first()?.offset else 0 }
 pub fn Tally.rewind(edit self, pins: Set<Text>) -> Size {
   claim @board.settings == old @board.settings and @board.pins == pins
   claim @reading.entries == old @reading.entries and @reading.is_in_step == old @reading.is_in_step
+  claim identical(@outbreaks, old @outbreaks)
 
   // The views that are due again are just those from that offset on.
   claim if @reading.is_in_step {
