@@ -14,7 +14,7 @@ pub type OutbreakList {
   claim @listed.size <= 100
 
 // Whether this is what one check of `board` makes of `was`. Each outbreak has had that check or
-// begins at it, and none is lost unless it's over and the list says that some are left out.
+// begins at it. None is lost unless it has fallen below its bar, and the list then says so.
 pub spec fn OutbreakList.follows(self, was: OutbreakList, board: Board) -> Bool {
   @check_count == was.check_count + 1
     and (every entry in @listed {
@@ -29,6 +29,7 @@ pub spec fn OutbreakList.follows(self, was: OutbreakList, board: Board) -> Bool 
 
 pub fn OutbreakList.new() -> OutbreakList { OutbreakList {} }
 
+// Whether a question would break out even if both windows' doubts went against it.
 spec fn stands_out(question: Text, board: Board, min_gain: Int) -> Bool {
   earlier = board.true_count(question, :earlier) + board.most_doubt(:earlier)
   board.can_judge_trends()
@@ -41,7 +42,7 @@ pub fn OutbreakList.check(edit self, board: Board, min_gain: MinGain) {
   proved require board.settings.outbreak_gain == min_gain
   claim @follows(old self, board)
 
-  // A question that breaks out by more than the windows' doubts is never missed in silence.
+  // A question that stands out is never missed in silence.
   claim every question: Text {
     if stands_out(question, board, min_gain) {
       @has_left_out
@@ -72,19 +73,7 @@ fn OutbreakList.settle(edit self, check: Check) {
     any entry in @listed { entry.follows(before, check.board) }
   }
 
-  for at in 0..@listed.size {
-    invariant @listed.size == (old @listed).size
-    invariant every i, entry in @listed {
-      if i < at {
-        entry.follows((old @listed)[i], check.board)
-      } else {
-        identical(entry, (old @listed)[i])
-      }
-    }
-
-    @listed[at].update(check)
-  }
-
+  for edit entry in @listed { entry.update(check) }
   @sort()
 }
 
@@ -131,7 +120,6 @@ fn OutbreakList.begun_at(self, check: Check, board: Board, min_gain: MinGain) ->
   questions = check.recent.questions()
   var begun = List<Outbreak>()
   for at, question in questions {
-    invariant every new in begun { new.state is :going_on and identical(new.boards, [board]) }
     invariant every done in questions[..at] {
       if stands_out(done, board, min_gain) {
         (any entry in @listed { entry.question == done and entry.state is not :over(_) })
