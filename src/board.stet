@@ -12,7 +12,7 @@ pub type SliceLength = Duration
 pub type WindowSize = Int where it >= 1
 
 // The views that a question has to gain to break out.
-pub type MinGain = Int where it >= 1, "must be at least 1"
+pub type MinGain = Int where it >= 1
 
 pub data Settings {
   max_counters: Size,
