@@ -5,6 +5,8 @@
   numbers are of the list, and "some left out" stands for the rest.
 - Should the outbreak panel show a question whole even if it takes over four lines? For now it loses
   its middle there, as in the other lists.
+- With `--rotated`, a pin can be what finds that an old file was cut short. Should the outbreaks
+  outlast that? For now it's a replaced file like any other, so it empties the list.
 
 ## Rules that must always hold
 1. A question's true count is always within the range that I'm shown.

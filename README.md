@@ -33,6 +33,7 @@ Each line of the file is a time, in RFC 3339 or Unix seconds, and then an id, a 
 | `--slice TIME` | 30s | The length of a time slice, in whole seconds |
 | `--window N` | 10 | The latest N slices are *recent*, and the N before them are *earlier* |
 | `--rotated` | off | A file that takes the log's name carries on from the one before |
+| `--outbreak N` | off | Remember each question that doubles and gains at least N views |
 
 If another file takes the log's name, the counts start again. With `--rotated` they carry on instead,
 and the board follows the old file until the new one has a whole line. A file that's cut short or
@@ -43,6 +44,7 @@ rewritten in place starts the counts again either way, and so does an old one wh
 | ↑ ↓ PgUp PgDn Home End | Select a question, to see it and its history in the panel. One that takes over four lines loses its middle (…) |
 | p | Pin or unpin it. A pinned question (◆) is counted exactly, for the past too |
 | r | List only the rising and pinned questions, biggest gain first, or list all again |
+| o | With `--outbreak`, show the outbreak list, or go back. The other keys work there too |
 | q | Quit |
 
 ## Reading it
@@ -56,7 +58,46 @@ rewritten in place starts the counts again either way, and so does an old one wh
   too early or there's a gap.
 - Bars are solid up to the lowest possible count, and dotted or shaded up to the highest.
 
+## Outbreaks
+With `--outbreak N`, nobody has to watch. Every list has a line such as "Outbreaks: 1 open, 2 new".
+*Open* ones aren't over, and *new* ones were recorded since you last had this list on screen:
+
+      Question                                 Began    Before   Peak State
+      npm ERR! 404 left-pad not found          13:40:30   0–30 14,350 going on
+    ◆ git: host key has changed                13:36:30   0–30 16,972 over 13:41:30
+
+Just before a view moves the windows on, the board makes a *check* of them, in a backlog too. Its
+time is the end of the recent window's last slice. A question breaks out at a check if it's rising by
+at least N and has surely doubled, unless it has an open outbreak.
+- **Before** is its earlier range then. Its *bar*, which the panel gives, is the top of that range,
+  doubled or plus N, whichever is more.
+- **Peak** runs from the highest low end to the highest high end of its recent ranges at its checks.
+- **State** is `going on` if its recent count surely reached the bar at the last check. It's `over`,
+  for good, once that's surely below the bar and no slice of the recent window is empty. Otherwise
+  it's `unclear`. A pin makes the counts of later checks exact, and revises no earlier one.
+
+The list holds 100 outbreaks, which use no counters. Open ones come first, and then the newest. A
+further one pushes out the last if that's over, and otherwise isn't recorded. Either way, the line
+then ends with ", some left out". Whatever starts the counts again also empties the list.
+
+**It costs speed.** A check takes time for every counter in use and every slice, which is about a
+millisecond with the default settings. A backlog has a check for each slice that it covers, so the
+cost is greatest with few views to a slice, or many slices to a window. These were timed by hand:
+
+| Backlog | Options | Without it | With it |
+|-|-|-|-|
+| 20 million views, 1,000 a second | | 1.6 s | 2.1 s |
+| A day, at 20 views a second | | 0.1 s | 2 to 3 s |
+| 55 hours, at 2 views a second | `--slice 1s --window 500` | 0.05 s | 13 to 23 s |
+| 2 million views, in 40 slices | `--counters 1000000` | 0.4 s | 4 to 8 s |
+
+Keys are answered between checks. With a million counters, one can wait most of a second.
+
 ## Limits
+- An outbreak is recorded up to a slice late, since a check waits for a view of a later slice.
+- An outbreak that begins around a gap can be missed, since none begins while trends are `gap` or
+  "too early".
+- Outbreaks aren't saved, so a restart finds only those that are still in the file.
 - A break in the log that empties no slice isn't noticed, so steady questions can rise after it.
 - A site that's quiet for a whole slice looks like a gap, so it needs a longer `--slice`.
 - The latest view moves the windows, if it's at most a minute ahead of the clock. So with short
@@ -100,9 +141,23 @@ counters that one slice has left after the pins.
   have had without one. No chart is made in the middle of a recount.
 - A pin is refused only if it would take a slice's last shared counter, and changes no other pin.
 
-The first two of those assume that the lines arrive in the file's order, and that reading again from
-an offset gives the same lines. That's only tested, and an edit that isn't noticed (see NOTES.md)
-makes it false. All the proofs are about calls that return: none rules out a panic or a hang.
+**Outbreaks,** by the true counts at their checks:
+- One is recorded only if its question doubled and gained N, and never while it's too early or there's
+  a gap. Before holds its earlier count then, and Peak its highest count at any of its checks.
+- It's `going on` only if its count reached the bar at its last check, and `over` only if that was
+  below the bar and no recent slice was empty. One that's over never changes.
+- Every open outbreak gets every check. One leaves the list at a check only if it has fallen below
+  its bar, and some are then marked as left out. The list never has more than 100.
+- Until some are left out, a question with no open outbreak is always recorded if it would break out
+  even with both windows' doubts against it.
+- Pressing `p` changes no outbreak. A line makes a check exactly when it's the first reading of a
+  counted view that moves the windows on, and the board then has the true counts that it would have
+  had with no recount. No other line changes an outbreak.
+
+That last point, and the first two about pins, assume that the lines arrive in the file's order, and
+that reading again from an offset gives the same lines. That's only tested, and an edit that isn't
+noticed (see NOTES.md) makes it false. All the proofs are about calls that return: none rules out a
+panic or a hang.
 
 ## What's checked as it runs
 If a recount reaches the end of the file without getting back to the last view, the board starts
@@ -113,10 +168,15 @@ again and says that the file was replaced.
   to the right offset, and carrying on after a failed read. So are the counts of skipped lines.
 - **Rotations:** joining the files, and letting old ones go. A generated test compares a rotated log
   with an unbroken one while pins change.
+- **The rest of the outbreak rules:** their times and order, which get room, that a question has one
+  open at a time, that ranges and states are no vaguer than they have to be, and the line, the list
+  and the panel. Generated tests compare the line and the list with a plain count, and check that the
+  same views give the same outbreaks however they're read, rotated and recounted.
 - **From the chart to the screen:** the options, the keys, the order of the rows, showing the latest
   chart, the windows' times in the heading, what `r` says of an empty list, wrapping a long question,
   and all other text, bars and colors.
 - **Speed:** test/many_slices.stet times a backlog, a pin and an update, with up to 100,000 slices.
+  test/outbreaks.stet times the keys while a backlog is checked.
 
 A generated test compares the rows, the panel's sentences, the heading's numbers and the footnotes
 with a plain count of every view, while pins change and the clock moves. test/large.stet checks
