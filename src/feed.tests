@@ -295,14 +295,15 @@ fn Rotations.run(edit self, step: RotationStep) {
   }
 }
 
+fn Feed.finish_round(edit self) -> Snapshot? { @poll(now, max_bytes: 1 << 40, max_check_time: 24h) }
+
 fn Rotations.expect_unbroken(edit self) {
   @server.write("")  // An unfinished line is only skipped once a newer file has a whole one.
-  no_limit = 1 << 40
 
   // The first poll may only finish an old round.
-  for _ in 0..2 { _ = @feed.poll(now, max_bytes: no_limit) }
+  for _ in 0..2 { _ = @feed.finish_round() }
   var unbroken = Feed.open(unbroken_path, @feed.tally.board.settings, @feed.tally.board.pins)
-  expect @feed.restarted is none and unbroken.poll(now, max_bytes: no_limit) == @feed.snapshot()
+  expect @feed.restarted is none and unbroken.finish_round() == @feed.snapshot()
 }
 
 test "a rotated log gives what an unbroken one would, whenever pins change" (
@@ -389,7 +390,7 @@ fn Rotations.run_hurried(edit self, step: HurriedStep) {
 fn Rotations.expect_same_outbreaks(edit self) {
   @expect_unbroken()
   var unbroken = Feed.open(unbroken_path, @feed.tally.board.settings)
-  _ = unbroken.poll(now, max_bytes: 1 << 40)
+  _ = unbroken.finish_round()
   expect @feed.outbreaks() == unbroken.outbreaks()
   expect @feed.tally.outbreaks.check_count == unbroken.tally.outbreaks.check_count
 }
