@@ -150,7 +150,7 @@ counters that one slice has left after the pins.
   its bar, and some are then marked as left out. The list never has more than 100.
 - Until some are left out, a question with no open outbreak is always recorded if it would break out
   even with both windows' doubts against it.
-- Pressing `p` changes no outbreak. A line makes a check exactly when it's the first reading of a
+- Setting a pin changes no outbreak. A line makes a check exactly when it's the first reading of a
   counted view that moves the windows on, and the board then has the true counts that it would have
   had with no recount. No other line changes an outbreak.
 
