@@ -1,12 +1,9 @@
 # Notes
 
 ## Open questions
-- Does "new" count an outbreak that was pushed out before I saw it? For now it doesn't: the line's
-  numbers are of the list, and "some left out" stands for the rest.
-- Should the outbreak panel show a question whole even if it takes over four lines? For now it loses
-  its middle there, as in the other lists.
-- With `--rotated`, a pin can be what finds that an old file was cut short. Should the outbreaks
-  outlast that? For now it's a replaced file like any other, so it empties the list.
+- How should `--short` write a count that isn't round? The ticket doesn't say, and its cases are all
+  round. Writing 1,234 as `1.2k` would break rule 1, so for now it's `1.2k–1.3k`, though that's
+  longer than the full number. Should a count stay in full wherever that's no longer?
 
 ## Rules that must always hold
 1. A question's true count is always within the range that I'm shown.
@@ -24,6 +21,8 @@
    Peak the highest true count at its checks.
 10. Pinning never adds, removes or changes a recorded outbreak. With no pins, the same views give the
     same outbreaks, however fast they arrive.
+11. `--short` changes only how numbers are written. The rows, their order and ranks, which of them are
+    rising or red, and the outbreaks are the same as without it.
 
 ## Other rules
 - Time comes from the file and not the clock, so an old log shows its last two windows. After ten
@@ -49,15 +48,15 @@
 - Rows are ordered by their lowest recent count. Questions that tie share a rank.
 - The selection stays with its question as rows move, except on the top row.
 - A question is the panel's title if it fits there. Otherwise it's wrapped inside, at any letter. One
-  that's too long for four lines keeps two from its start and two from its end.
+  that's too long for four lines keeps two from its start and two from its end, in both panels.
 - While a backlog is read, or the views are counted again for a pin, the last chart stays on show.
 - The file counts as replaced if another takes its name, without `--rotated`, or if the last 256
   bytes that were read are gone or changed, even during a recount. An edit further back is only
   noticed if it keeps a recount from getting back to the last view.
 - With `--rotated`, an old file ends where it did when a newer one was first seen to have a whole
   line. An unfinished last line there is skipped as not TIME QUESTION, and what's added never counts.
-- An old file that's cut short or rewritten only counts as replaced when a pin needs it. It's let go
-  once the windows' first line is in a later file.
+- An old file that's cut short or rewritten only counts as replaced when a pin needs it, and then
+  empties the outbreak list too. It's let go once the windows' first line is in a later file.
 - An old file that's still open and gets the name back counts as a replacement, since it would surely
   repeat its views.
 - If the file can't be opened at the start, the exit code is 1. If a later read fails, the screen
@@ -68,7 +67,14 @@
 - The newest outbreak is the one that began last, whenever it ended.
 - Outbreaks are shown as they're recorded, so in a backlog they're ahead of the chart, and their
   states are those of the last check so far. Keys are answered between checks.
-- Nothing is new while the outbreak list is on screen. A replaced file also clears "some left out".
+- Nothing is new while the outbreak list is on screen, and nor is an outbreak that was pushed out
+  unseen. A replaced file also clears "some left out".
 - The outbreak list opens at its top row, and its selection stays with an outbreak, not a question.
   `o` goes back to the list and the question that I left.
 - A time in the outbreak list has its date unless it's in the 24 hours up to the heading's last view.
+- `--short` rounds a range's low end and a gain down, and a range's high end and the most for a
+  question with no counter up, each to the nearest count that it can write.
+- A count gets its unit and its decimal after it's rounded, so 9,950 goes up to `10k`, and 999,001 to
+  `1M`. There's no unit above `B`.
+- With `--short`, a row on the board has its full numbers just while it has its ◆, so they change when
+  the recount is over. An outbreak is written short even if its question is pinned.
