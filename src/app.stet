@@ -2,12 +2,14 @@
 import ./chart { Row }
 import ./feed { Feed, Snapshot }
 import ./outbreak { Outbreak }
+import ./words { Notation }
 
 // `rising` lists only the rising questions, by how much they've surely gained.
 pub type Order = busiest | rising
 
 pub type App {
   pub readonly feed: Feed,
+  pub readonly notation: Notation,
   pub readonly snapshot: Snapshot = Snapshot {},
   // The highest recent count that any row could have, which sets the scale of the bars.
   pub readonly highest_count: Int = 0,
@@ -37,7 +39,7 @@ spec fn lists_each_once(listing: [Size], rows: [Row], order: Order) -> Bool {
     }
 }
 
-pub fn App.new(take feed: Feed) -> App { App { feed } }
+pub fn App.new(take feed: Feed, notation: Notation = :full) -> App { App { feed, notation } }
 
 pub fn App.row_count(self) -> Size { @listing.size }
 

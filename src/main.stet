@@ -21,6 +21,7 @@ data Options {
   window: WindowSize = 10,   // compare the latest N slices with the N before them
   rotated: Bool,             // a file that takes FILE's name carries on from the one before
   outbreak: MinGain?,        // remember each question that doubles and gains at least N views
+  short: Bool,               // write big counts briefly, as in 1.5k or 12M
 }
   where window <= counters / 2,
     "--counters must be at least twice --window, so that each slice has one"
@@ -57,7 +58,7 @@ fn main() -> u8 {
     return io.report(1, "rising: {e}")
   }
 
-  var app = App.new(feed)
+  var app = App.new(feed, if options.short { :short } else { :full })
   ending = run_on_screen(edit app) catch e {
     return io.report(1, "rising: can't use the terminal: {e}")
   }

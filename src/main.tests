@@ -47,6 +47,18 @@ test "--outbreak sets the gain that an outbreak needs" {
   expect pane.frame(0).text().contains("Outbreaks: {counts}")
 }
 
+test "counts are short only with --short" {
+  run_as_written()
+  Fs.files["views.log"] = "100 a\n".repeat(1500).into_bytes()
+  is_short = each(true, false)
+  if is_short { Env.arguments = ["views.log", "--short"] }
+  Stdin.after(2s, "q")
+  expect main() == 0
+  var pane = tui.Pane.new(80, 24, 0)
+  _ = pane.push(Stdout.out.cut_bytes("\x1b[?1049l").0)
+  expect pane.frame(0).text().lines()[3].contains(if is_short { " 1.5k " } else { " 1,500 " })
+}
+
 test "Ctrl-C isn't a success" {
   run_as_written()
   Stdin.after(1s, "\x03")

@@ -5,7 +5,7 @@ import extra/tui { Frame, Style }
 import ./app { App }
 import ./chart { Row }
 import ./summary { Range }
-import ./words
+import ./words { Notation }
 
 // A column is left out of a screen that's narrower than its `min_screen_width`, so that there's
 // still room for the question.
@@ -27,7 +27,7 @@ pub fn show(edit app: App) {
     nearby = app.rows(max(app.selected - height, 0), app.selected + height)
     columns = shown.map(column => ui.TableColumn {
       title: column.title,
-      width: column_width(column, nearby),
+      width: column_width(column, nearby, app.notation),
       align: column.align,
     })
 
@@ -38,22 +38,25 @@ pub fn show(edit app: App) {
       app.selected,
       (at, position) => {
         row = app.row(at) else panic("the table asked for a row past its end")
-        cell(row, shown[position], app.highest_count)
+        cell(row, shown[position], app.highest_count, app.notation)
       },
     )
   })
 }
 
 // Numbers get all the room that they need, and the question and the bar share the rest.
-fn column_width(column: Column, rows: [Row]) -> ui.Length {
+fn column_width(column: Column, rows: [Row], notation: Notation) -> ui.Length {
   if column is :question { return :weighted(3) }
   if column is :bar { return :weighted(1) }
   var width = max(column.title.size, 1)
-  for row in rows { width = max(width, cell_text(row, column).char_count()) }
+  for row in rows {
+    width = max(width, cell_text(row, column, notation).char_count())
+  }
+
   :fixed(width)
 }
 
-fn cell(row: Row, column: Column, highest_count: Int) {
+fn cell(row: Row, column: Column, highest_count: Int, notation: Notation) {
   style = cell_style(row, column)
   if column is :bar {
     ui.canvas(
@@ -61,7 +64,7 @@ fn cell(row: Row, column: Column, highest_count: Int) {
       (edit frame) => frame.put(0, 0, bar(row.recent, highest_count, frame.columns), style),
     )
   } else {
-    ui.label(cell_text(row, column), style: style, align: column.align)
+    ui.label(cell_text(row, column, notation), style: style, align: column.align)
   }
 }
 
@@ -73,15 +76,16 @@ fn bar(count: Range, highest_count: Int, width: Size) -> Text {
   "━".repeat(solid) + "┄".repeat(whole - solid)
 }
 
-fn cell_text(row: Row, column: Column) -> Text {
+fn cell_text(row: Row, column: Column, unless_pinned: Notation) -> Text {
+  notation: Notation = if row.is_pinned { :full } else { unless_pinned }
   match column {
     :pin => if row.is_pinned { "◆" } else { "" }
     :rank => words.rank(row.rank)
     :question => printf.replace_control_chars(row.question)
     :bar => ""
-    :recent => words.range(row.recent)
-    :earlier => if row.trend is :too_early { "?" } else { words.range(row.earlier) }
-    :trend => words.trend(row.trend)
+    :recent => words.range(row.recent, notation)
+    :earlier => if row.trend is :too_early { "?" } else { words.range(row.earlier, notation) }
+    :trend => words.trend(row.trend, notation)
   }
 }
 

@@ -141,10 +141,7 @@ fn outbreak_line(app: App) {
 fn footnotes(app: App, now: Moment) {
   ceiling = app.snapshot.chart.unlisted_ceiling
   if ceiling > 0 {
-    ui.text(
-      "A question with no counter had at most {ceiling.with_noun("recent view", "recent views")}.",
-      style: dim,
-    )
+    ui.text(words.unlisted_sentence(ceiling, app.notation), style: dim)
   }
 
   if words.skipped(app.snapshot.skipped) is some(message) { ui.text(message, style: warning) }

@@ -7,6 +7,7 @@ import ./feed { Feed }
 import ./plain_count { PlainCount }
 import ./plain_outbreaks { PlainOutbreaks }
 import ./screen_text
+import ./words { Notation }
 
 with Fs, Disk, FileInfo, FileControl = FakeDisk.new()
 
@@ -39,10 +40,11 @@ fn Screen.with_settings(
   contents: Str,
   size: (Int, Int),
   is_rotated: Bool = false,
+  notation: Notation = :full,
 ) -> Screen {
   io.save(path, contents)
   feed = Feed.open(path, settings, is_rotated: is_rotated)
-  var screen = Screen { app: App.new(feed), session: ui.Session.new(size) }
+  var screen = Screen { app: App.new(feed, notation), session: ui.Session.new(size) }
   _ = screen.render()
   screen
 }
@@ -998,4 +1000,97 @@ test "they are on a long run too, in which the list overflows" {
 
   trial.run(:look)
   expect trial.model.pushed_out > 0 and trial.model.not_recorded > 0
+}
+
+// This is `--slice 10s --window 2`, once the whole file has been read.
+fn Screen.in_notation(notation: Notation, contents: Str, counters: Size = 10_000) -> Screen {
+  settings = Settings { max_counters: counters, slice_length: 10s, slices_per_window: 2 }
+  var screen = Screen.with_settings(settings, contents, (80, 24), notation: notation)
+  screen.now = Moment.from_seconds(2000)
+  screen.catch_up()
+  screen
+}
+
+fn Screen.catch_up(edit self) {
+  while @lines()[0].contains("reading") {}
+}
+
+fn burst(second: Int, question: Str, count: Size) -> Text { "{second} {question}\n".repeat(count) }
+
+fn three_bursts() -> Text {
+  steady_views + burst(1031, "b", 12_000) + burst(1032, "c", 1500) + burst(1033, "d", 999)
+}
+
+test "--short writes both lists' counts briefly, and the panel's in full" {
+  var screen = Screen.in_notation(:short, three_bursts())
+  rising: List<Text> = ["1 b 12k 0 ▲ +12k", "2 c 1.5k 0 ▲ +1.5k", "3 d 999 0 ▲ +999"]
+  expect screen.rows() == rising + ["4 a 2 2 not rising"]
+  expect screen_text.panel(screen.lines()).has("Rising: at least 12,000 now, at most 0 before.")
+  screen.press("r")
+  expect screen.rows() == rising
+}
+
+test "a pinned row keeps its full numbers, as all do without --short" {
+  var screen = Screen.in_notation(:short, three_bursts())
+  before = screen.rows()
+  screen.press("p")
+  screen.catch_up()
+  expect screen.rows()[..2] == ["◆ 1 b 12,000 0 ▲ +12,000", "2 c 1.5k 0 ▲ +1.5k"]
+  screen.press("p")
+  screen.catch_up()
+  expect screen.rows() == before
+
+  var full = Screen.in_notation(:full, three_bursts())
+  expect full.rows()[..2] == ["1 b 12,000 0 ▲ +12,000", "2 c 1,500 0 ▲ +1,500"]
+}
+
+test "--short writes millions" {
+  set_time_limit(120s)
+  var screen = Screen.in_notation(
+    :short,
+    burst(1000, "b", 200_000) + steady_views + burst(1031, "b", 1_200_000),
+  )
+  expect screen.rows()[0] == "1 b 1.2M 200k ▲ +1M"
+}
+
+// With one counter to a slice, `leader` takes c's.
+fn crowded_views(leader: Str) -> Text {
+  earlier = burst(1000, "a", 500) + burst(1010, "a", 500)
+  earlier + burst(1020, "a", 2000) + burst(1030, "c", 2000) + burst(1030, leader, 30_000)
+}
+
+test "--short writes ranges, and the most for a question with no counter" {
+  var screen = Screen.in_notation(:short, crowded_views("b"), counters: 4)
+  expect screen.rows() == ["1 b 30k–32k 0 ▲ +30k", "2 a 2k–4k 1k ▲ +1k"]
+  expect screen.lines().has("A question with no counter had at most 2k recent views.")
+}
+
+test "--short rounds each number the way that keeps it true" {
+  contents =
+    crowded_views("b") + burst(1000, "a", 61) + burst(1030, "c", 1) + burst(1030, "b", 1970)
+  var full = Screen.in_notation(:full, contents, counters: 4)
+  expect full.rows() == ["1+ a 2,000–34,001 1,061 ▲ +939", "1+ b 1,970–33,971 0 ▲ +1,970"]
+  expect screen_text.unlisted_ceiling(full.lines()) == 32_001
+
+  var screen = Screen.in_notation(:short, contents, counters: 4)
+  expect screen.rows() == ["1+ a 2k–35k 1k–1.1k ▲ +939", "1+ b 1.9k–34k 0 ▲ +1.9k"]
+  expect screen.lines().has("A question with no counter had at most 33k recent views.")
+}
+
+test "--short leaves the heading and the skipped lines in full" {
+  var screen = Screen.in_notation(:short, steady_views + "oops\n".repeat(2000))
+  expect screen.lines()[0].ends_with(" 4 of 10,000 counters")
+  expect screen.notes() == ["Lines skipped: 2,000 not TIME QUESTION"]
+}
+
+// How many cells the top row gives to a title of x's, and to its bar.
+fn room_in_top_row(notation: Notation) -> (Int, Int) {
+  var screen = Screen.in_notation(notation, crowded_views("x".repeat(70)), counters: 4)
+  row = screen.render().text().lines()[3]
+  (row.count("x"), row.count("━") + row.count("┄"))
+}
+
+test "the question and its bar get the room that --short saves" {
+  (short, full) = (room_in_top_row(:short), room_in_top_row(:full))
+  expect short.0 > full.0 and short.1 > full.1
 }

@@ -5,13 +5,26 @@ import ./chart { Row, Trend }
 import ./feed { Times }
 import ./outbreak { Outbreak, State }
 import ./ranks { Rank }
+import ./short_count
 import ./summary { Range }
 import ./tally { Skipped }
 
-// The ends are never rounded, since the true count could then be outside them.
-pub fn range(count: Range) -> Text {
-  if count.is_exact() { return count.low.with_commas() }
-  "{count.low.with_commas()}–{count.high.with_commas()}"
+// Whether a count is written like 12,000 or like 12k.
+pub type Notation = full | short
+
+// A bound is only ever rounded away from the true count, which could otherwise be outside it.
+fn lower_bound(count: Int, notation: Notation) -> Text {
+  if notation is :short { short_count.rounded_down(count) } else { count.with_commas() }
+}
+
+fn upper_bound(count: Int, notation: Notation) -> Text {
+  if notation is :short { short_count.rounded_up(count) } else { count.with_commas() }
+}
+
+// An exact count that has to be rounded becomes a range too.
+pub fn range(count: Range, notation: Notation) -> Text {
+  (low, high) = (lower_bound(count.low, notation), upper_bound(count.high, notation))
+  if low == high { low } else { "{low}–{high}" }
 }
 
 pub fn rank(place: Rank) -> Text {
@@ -19,9 +32,9 @@ pub fn rank(place: Rank) -> Text {
   if worst == place.best { "{worst}" } else { "{place.best}–{worst}" }
 }
 
-pub fn trend(change: Trend) -> Text {
+pub fn trend(change: Trend, notation: Notation) -> Text {
   match change {
-    :rising(gain) => "▲ +{gain.with_commas()}"
+    :rising(gain) => "▲ +{lower_bound(gain, notation)}"
     :not_rising => "not rising"
     :too_close => "unclear"
     :too_early => "too early"
@@ -45,6 +58,11 @@ pub fn trend_sentence(row: Row) -> Text {
     :too_early => "No trend yet: the file doesn't go back to the start of the earlier window."
     :gap => "No trend: the file has no views for part of the earlier window."
   }
+}
+
+pub fn unlisted_sentence(ceiling: Int, notation: Notation) -> Text {
+  views = if ceiling == 1 { "view" } else { "views" }
+  "A question with no counter had at most {upper_bound(ceiling, notation)} recent {views}."
 }
 
 // What it means that the rising list is empty.
@@ -127,8 +145,12 @@ pub fn skipped(lines: Skipped) -> Text? {
   if reasons.is_empty() { none } else { "Lines skipped: {reasons.join(", ")}" }
 }
 
-expect range(Range { low: 999, high: 1001 }) == "999–1,001"
-expect range(Range { low: 7, high: 7 }) == "7"
+expect range(Range { low: 999, high: 1001 }, :full) == "999–1,001"
+expect range(Range { low: 7, high: 7 }, :full) == "7"
+expect range(Range { low: 900, high: 1100 }, :short) == "900–1.1k"
+expect range(Range { low: 22_504, high: 22_505 }, :short) == "22k–23k"
+expect trend(:rising(168_870), :short) == "▲ +168k"
+expect unlisted_sentence(1, each(Notation.all)).ends_with("at most 1 recent view.")
 expect rank(Rank { best: 2, worst: 2 }) == "2" and rank(Rank { best: 2, worst: 4 }) == "2–4"
 expect rank(Rank { best: 9, worst: none }) == "9+"
 expect age(119s) == "119 s" and age(2m) == "2 min" and age(50h) == "2 days"
