@@ -60,8 +60,8 @@ fn cell_text(app: App, entry: Outbreak, column: Column) -> Text {
     :pin => if app.is_pinned(entry.question) { "◆" } else { "" }
     :question => printf.replace_control_chars(entry.question)
     :began => words.when(entry.began, latest_view)
-    :before => words.range(entry.before, :full)
-    :peak => words.range(entry.peak, :full)
+    :before => words.range(entry.before, app.notation)
+    :peak => words.range(entry.peak, app.notation)
     :state => words.state(entry.state, latest_view)
   }
 }

@@ -2,7 +2,7 @@
 import io
 import random
 import system { FakeDisk }
-import ./board { Settings }
+import ./board { MinGain, Settings }
 import ./feed { Feed }
 import ./plain_count { PlainCount }
 import ./plain_outbreaks { PlainOutbreaks }
@@ -1003,8 +1003,19 @@ test "they are on a long run too, in which the list overflows" {
 }
 
 // This is `--slice 10s --window 2`, once the whole file has been read.
-fn Screen.in_notation(notation: Notation, contents: Str, counters: Size = 10_000) -> Screen {
-  settings = Settings { max_counters: counters, slice_length: 10s, slices_per_window: 2 }
+fn Screen.in_notation(
+  notation: Notation,
+  contents: Str,
+  counters: Size = 10_000,
+  outbreak_gain: MinGain? = none,
+) -> Screen {
+  settings = Settings {
+    max_counters: counters,
+    slice_length: 10s,
+    slices_per_window: 2,
+    outbreak_gain,
+  }
+
   var screen = Screen.with_settings(settings, contents, (80, 24), notation: notation)
   screen.now = Moment.from_seconds(2000)
   screen.catch_up()
@@ -1093,4 +1104,19 @@ fn room_in_top_row(notation: Notation) -> (Int, Int) {
 test "the question and its bar get the room that --short saves" {
   (short, full) = (room_in_top_row(:short), room_in_top_row(:full))
   expect short.0 > full.0 and short.1 > full.1
+}
+
+test "--short writes an outbreak briefly, even once it's pinned, and its bar in full" {
+  (before, peak, cells, bar) =
+    each((2000, 25_000, "2k 25k", "4,000"), (2049, 25_999, "2k–2.1k 25k–26k", "4,098"))
+  contents = burst(1000, "b", before) + steady_views + burst(1031, "b", peak) + "1040 a\n"
+  var screen = Screen.in_notation(:short, contents, outbreak_gain: 1000)
+  screen.press("o")
+  row = "b 00:17:20 {cells} going on"
+  expect screen_text.outbreak_rows(screen.lines()) == [row]
+  expect screen_text.panel(screen.lines())[1].ends_with("Its bar is {bar} recent views.")
+
+  screen.press("p")
+  screen.catch_up()
+  expect screen_text.outbreak_rows(screen.lines()) == ["◆ {row}"]
 }
