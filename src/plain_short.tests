@@ -1,5 +1,6 @@
 // A model of `--short` for tests, which lists every way to write a count, up to 999B. It's written
 // from the rules' words, and uses nothing of the program's.
+import ./screen_text
 
 pub data Form { count: Int, text: Text }
 
@@ -22,4 +23,53 @@ fn list_forms() -> List<Form> {
   }
 
   listed
+}
+
+fn highest_up_to(digits: Str) -> Text {
+  count = screen_text.number(digits)
+  forms[forms.partition_point(form => form.count <= count) - 1].text
+}
+
+fn lowest_from(digits: Str) -> Text {
+  count = screen_text.number(digits)
+  forms[forms.partition_point(form => form.count < count)].text
+}
+
+// The narrowest short range that holds all of a full one.
+fn range_around(cell: Str) -> Text {
+  if cell == "?" { return cell }
+  (low, high) = cell.cut_text("–")
+  (start, end) = (highest_up_to(low), lowest_from(high else low))
+  if start == end { start } else { "{start}–{end}" }
+}
+
+// In both tables, the counts are the third and the fourth cells after any pin.
+fn shorten_row(row: Str) -> Text {
+  var cells = row.words().map(cell => "{cell}")
+  first = if cells[0] == "◆" { 3 } else { 2 }
+  for at in [first, first + 1] { cells[at] = range_around(cells[at]) }
+  if cells[first + 2] == "▲" { cells[first + 3] = "+" + highest_up_to(cells[first + 3]) }
+  cells.join(" ")
+}
+
+// What a screen has to say with `--short`, given what it says without.
+pub fn shorten(lines: [Text]) -> List<Text> {
+  footnote = "A question with no counter had at most "
+  var header: Text = "", short = List<Text>()
+  for line in lines {
+    if line.is_empty() { header = "" }
+    if header.starts_with("Question")
+        or (header.starts_with("Rank") and not line.starts_with("◆")) {
+      short.push(shorten_row(line))
+    } else if line.strip_prefix(footnote) is some(rest) {
+      digits = rest.cut(' ').0
+      short.push(footnote + lowest_from(digits) + rest[digits.size..])
+    } else {
+      short.push(line)
+    }
+
+    if line.starts_with("Rank Question") or line.starts_with("Question Began") { header = line }
+  }
+
+  short
 }

@@ -6,6 +6,7 @@ import ./board { MinGain, Settings }
 import ./feed { Feed }
 import ./plain_count { PlainCount }
 import ./plain_outbreaks { PlainOutbreaks }
+import ./plain_short
 import ./screen_text
 import ./words { Notation }
 
@@ -1119,4 +1120,85 @@ test "--short writes an outbreak briefly, even once it's pinned, and its bar in 
   screen.press("p")
   screen.catch_up()
   expect screen_text.outbreak_rows(screen.lines()) == ["◆ {row}"]
+}
+
+type BigBurst = Int where 1 <= it <= 3000
+type TwinStep = view(Question, BigBurst) | next_slice | press(Key) | press_o
+
+// Two screens that follow the same file and get the same keys.
+type Twins { full: Screen, short: Screen, latest: Int = 1030 }
+
+fn Twins.new(limit: Limit) -> Twins {
+  tall = (80, 120)  // Every row fits.
+  var full = Screen.in_notation(:full, steady_views, limit, outbreak_gain: 500)
+
+  // Saving the file again would replace it.
+  feed = Feed.open(path, full.app.feed.tally.board.settings)
+  var short = Screen { app: App.new(feed, :short), session: ui.Session.new(tall), now: full.now }
+  _ = short.render()
+  short.catch_up()
+  full.session.resize(tall)
+  Twins { full, short }
+}
+
+fn Twins.press(edit self, keys: Str) {
+  @full.press(keys)
+  @short.press(keys)
+}
+
+// The questions whose rows are red.
+fn Screen.red_questions(edit self) -> List<Text> {
+  runs = @render().runs().flat_map(line => line.filter(run => run.style.color == :red))
+  runs.flat_map(run => run.text.words().filter(word => word.starts_with("q")).map(word => "{word}"))
+}
+
+// Takes one step, compares the screens, and returns the short one.
+fn Twins.run(edit self, step: TwinStep) -> List<Text> {
+  match step {
+    :view(question, count) => append(burst(@latest, "q{question}", count))
+    :next_slice => {
+      @latest += 10
+      append(views(@latest, "a"))
+    }
+    :press(:down) => @press(down)
+    :press(:up) => @press("\x1b[A")
+    :press(:pin) => @press("p")
+    :press(:order) => @press("r")
+    :press_o => @press("o")
+  }
+
+  @full.catch_up()
+  @short.catch_up()
+  lines = @short.lines()
+  expect lines == plain_short.shorten(@full.lines())
+  expect @short.red_questions() == @full.red_questions()
+  lines
+}
+
+test "whatever is viewed and pressed, --short changes only how counts are written" (
+  limit: Limit,
+  steps: List<TwinStep>,
+) {
+  set_time_limit(120s)
+  var twins = Twins.new(limit)
+  for step in steps { _ = twins.run(step) }
+}
+
+test "it does so on a long run, which has big counts in every list" {
+  set_time_limit(120s)
+  var twins = Twins.new(12), rng = random.new(1), lines = List<Text>()
+  for _ in 0..300 {
+    lines += twins.run(match rng.below(12) {
+      0..=1 => :next_slice
+      2..=3 => :press(Key.all[rng.below(Key.all.size)])
+      4 => :press_o
+      else => :view(rng.below(6), 1 + rng.below(3000))
+    })
+  }
+
+  for part in ["▲", "unclear", "going on", "over", "no counter had"] {
+    expect lines.any(line => line.contains(part) and line.contains("k "))
+  }
+
+  expect lines.any(line => line.starts_with("◆") and line.contains(","))
 }
