@@ -8,13 +8,19 @@ pub type Driver { child: exec.Child, screen: tui.Pane }
 pub data Sizes { counters: Int, slice: Duration, window: Int, outbreak: Int? = none }
 
 // The program follows views.log, with its default settings unless it's given `sizes`, or else
-// `is_rotated`.
-pub fn Driver.start(rows: Size = 40, sizes: Sizes? = none, is_rotated: Bool = false) -> Driver {
+// `is_rotated` or `is_short`.
+pub fn Driver.start(
+  rows: Size = 40,
+  sizes: Sizes? = none,
+  is_rotated: Bool = false,
+  is_short: Bool = false,
+) -> Driver {
   program = Env.get("PROGRAM") else panic("PROGRAM isn't set")
   command: Command = match sizes {
     some(Sizes { counters, slice, window, outbreak: some(gain) }) => "{program} views.log --counters {counters} --slice {exec.any_argument("{slice}")} --window {window} --outbreak {gain}"
     some(Sizes { counters, slice, window, .. }) => "{program} views.log --counters {counters} --slice {exec.any_argument("{slice}")} --window {window}"
     none if is_rotated => "{program} views.log --rotated"
+    none if is_short => "{program} views.log --short"
     none => "{program} views.log"
   }
 

@@ -35,7 +35,13 @@ fn write_views() -> Counts {
   counts
 }
 
+// Reads a number such as "1,200" or "1.2k".
 fn number(digits: Str) -> Int {
+  if digits.strip_suffix("k") is some(thousands) {
+    (whole, tenths) = thousands.cut('.')
+    return number(whole) * 1000 + number(tenths else "0") * 100
+  }
+
   digits.replace(",", "").to_int() else panic("{digits} isn't a number")
 }
 
@@ -121,6 +127,26 @@ fn has_exact_counts(row: Str) -> Bool {
   row.trim_prefix("◆").words().list()[2..4].all(cell => not cell.contains("–"))
 }
 
+// With --short, the rows are the same, and all that they say is still true.
+fn check_short_list(counts: Counts, full_rows: [Text]) {
+  var board = Driver.start(rows: 120, is_short: true)
+  rows = read_list(edit board, board.wait_for("10,000 of 10,000 counters"))
+  board.quit()
+  if rows.size != full_rows.size { panic("it has {rows.size} rows with --short") }
+  for at, row in rows {
+    (cells, full) = (row.words().list(), full_rows[at].words().list())
+    recent = counts.recent.get(cells[1]) else 0
+    earlier = counts.earlier.get(cells[1]) else 0
+    is_right = cells[..2] == full[..2]
+      and cells[4] == full[4]
+      and not cells[2..].any(cell => cell.contains(","))
+      and allows(cells[2], recent)
+      and allows(cells[3], earlier)
+      and (cells[4] != "▲" or number(cells[5]) <= recent - earlier)
+    if not is_right { panic("with --short, {full_rows[at]} became {row}") }
+  }
+}
+
 fn main() {
   counts = write_views()
   var board = Driver.start(rows: 120)
@@ -137,4 +163,6 @@ fn main() {
   pinned = check_list(edit board, recounted, counts, pins: 1)[0]
   if not has_exact_counts(pinned) { panic("the pin isn't exact: {pinned}") }
   board.quit()
+
+  check_short_list(counts, rows)
 }

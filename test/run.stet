@@ -1,4 +1,5 @@
 // The built program follows a real file as it grows and is rotated.
+import exec
 import io
 import ./driver { Driver }
 
@@ -36,7 +37,13 @@ fn check_carrying_on() {
   board.quit()
 }
 
+fn check_help() {
+  program = Env.get("PROGRAM") else panic("PROGRAM isn't set")
+  if not exec.output("{program} --help").contains("--short") { panic("--help leaves out --short") }
+}
+
 fn main() {
+  check_help()
   check_restart()
   check_carrying_on()
 }
