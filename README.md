@@ -34,6 +34,7 @@ Each line of the file is a time, in RFC 3339 or Unix seconds, and then an id, a 
 | `--window N` | 10 | The latest N slices are *recent*, and the N before them are *earlier* |
 | `--rotated` | off | A file that takes the log's name carries on from the one before |
 | `--outbreak N` | off | Remember each question that doubles and gains at least N views |
+| `--short` | off | Write big counts briefly, as in `1.5k` or `12M` |
 
 If another file takes the log's name, the counts start again. With `--rotated` they carry on instead,
 and the board follows the old file until the new one has a whole line. A file that's cut short or
@@ -57,6 +58,24 @@ rewritten in place starts the counts again either way, and so does an old one wh
 - If `r` lists nothing, it says whether that's because no question is surely rising, or because it's
   too early or there's a gap.
 - Bars are solid up to the lowest possible count, and dotted or shaded up to the highest.
+
+## Short counts
+With `--short`, counts from 1,000 are in thousands (`k`), millions (`M`) or billions (`B`), with one
+decimal below ten of the unit. The question and its bar get any room that's saved. Each number is
+rounded the way that keeps it true, so a range only widens, and an exact count can become one:
+
+| In full | Short |
+|-|-|
+| `12,000` | `12k` |
+| `1,234` | `1.2k–1.3k` |
+| `900–1,050` | `900–1.1k` |
+| `▲ +168,870` | `▲ +168k` |
+| `at most 11,474 recent views` | `at most 12k recent views` |
+
+That goes for Recent, Earlier and Trend, for an outbreak's Before and Peak, and for the line about a
+question with no counter. A pinned row on the board keeps its full numbers, as do the panels and the
+rest of the screen. Ranks, trends, bars and outbreaks still come from the full numbers, so two short
+ranges can overlap where a rank is certain, or a question is rising.
 
 ## Outbreaks
 With `--outbreak N`, nobody has to watch. Every list has a line such as "Outbreaks: 1 open, 2 new".
@@ -135,6 +154,10 @@ counters that one slice has left after the pins.
 - A rank allows just the places that the ranges do. It's certain for a row whose recent count is
   more than twice the doubt away from every other question's, and from zero.
 
+**Short counts.** The points above are about the full numbers, which `--short` then rounds. Rounding
+down gives the nearest count at or below the number that has a short form, and rounding up the
+nearest at or above. Which way each number is rounded, and how it's then spelled, are only tested.
+
 **Pins and the clock,** however the clock moves and whenever pins change, even during a recount:
 - A view is skipped as in the future exactly when it's over a minute ahead at its first reading.
 - After a recount, the board has the same windows, true counts, gaps and "too early" as it would
@@ -175,12 +198,15 @@ again and says that the file was replaced.
 - **From the chart to the screen:** the options, the keys, the order of the rows, showing the latest
   chart, the windows' times in the heading, what `r` says of an empty list, wrapping a long question,
   and all other text, bars and colors.
+- **`--short` on the screen:** a generated test gives the same file and keys to a screen with it and
+  one without, and checks that only the counts differ, each rounded the way that keeps it true.
 - **Speed:** test/many_slices.stet times a backlog, a pin and an update, with up to 100,000 slices.
   test/outbreaks.stet times the keys while a backlog is checked.
 
 A generated test compares the rows, the panel's sentences, the heading's numbers and the footnotes
 with a plain count of every view, while pins change and the clock moves. test/large.stet checks
 every row of the built program, and the stated most for all other questions, on two million views.
+It checks the rows again with `--short`.
 
 By hand, with the default settings, a file of 20 million views took 2.4 seconds and 8 MB of memory.
 Each update takes time for every counter in use: with a million, a key can wait about a second.
