@@ -131,56 +131,66 @@ Keys are answered between checks. With a million counters, one can wait most of 
   then. The system's limit on open files has to allow for them all.
 
 ## What's proved
-**The chart,** for any settings, any pins, and any views that are put on the board in any order:
-- Each row's recent and earlier ranges hold its question's true counts, and a question with no row
-  has no more recent views than the stated most.
+A *true count* here is a count of the views that the board has been given so far. Getting those from
+the file, and getting the results onto the screen, are only tested. No proof rules out a panic or a
+hang.
+
+**The chart,** for any settings, any pins, and any views in any order:
+- Each row's recent and earlier ranges hold its question's true counts. A question with no row has no
+  more recent views than the most that's stated for a question with no counter.
 - A question is called rising only if its lowest recent count beats its highest earlier one, and it
   has then gained at least the stated amount. One that's called "not rising" hasn't gained.
 - No question is called rising while a slice of the earlier window has no views.
-- The board's counters, pins included, are within the limit after every view. The chart's sums of
-  them take memory too, and aren't counted.
+- The board's counters, pins included, are within the limit after every view. The limit doesn't cover
+  the totals that the chart adds up from them, which take memory too.
 - A row's true place is within its rank.
 - Every pinned question has a row, and its counts are exact.
 - The list has each row once. After `r`, it has just the rising and the pinned ones.
 
-**The chart isn't vaguer than it has to be.** A window's *doubt* is its views divided by the
-counters that one slice has left after the pins.
-- No range is wider than its window's doubt, and the stated most for a question with no row is at
-  most the recent doubt.
+**How precise the chart is.** A window's *doubt* is its views divided by the counters that one slice
+has left after the pins. With the default settings and no pins, that's one view in 500.
+- No range is wider than its window's doubt, and the most that's stated for a question with no
+  counter is within the recent window's doubt.
 - A trend is "too early" exactly when the first view came after the start of the earlier window.
-  Otherwise it's "gap" exactly when a slice of that window has no views. Failing both, it's "unclear"
-  only if the ranges overlap, and a question that has gained more than both windows' doubts together
-  always has a row and is called rising.
-- A rank allows just the places that the ranges do. It's certain for a row whose recent count is
-  more than twice the doubt away from every other question's, and from zero.
+  Otherwise it's "gap" exactly when a slice of that window has no views.
+- At any other time, a trend is "unclear" only if its two ranges overlap. A question that has gained
+  more than both windows' doubts together always has a row, and is called rising.
+- A rank is as narrow as the ranges allow. It's certain if the row's recent count is more than twice
+  the doubt away from zero, and from every other question's.
 
-**Short counts.** The points above are about the full numbers, which `--short` then rounds. Rounding
-down gives the nearest count at or below the number that has a short form, and rounding up the
-nearest at or above. Which way each number is rounded, and how it's then spelled, are only tested.
+**Short counts.** The points above are about the full numbers. For `--short`, it's proved that
+rounding down or up gives the nearest count on that side that can be written briefly. That each
+number is rounded the right way and spelled right, so that a short range still holds the true count,
+is only tested.
 
-**Pins and the clock,** however the clock moves and whenever pins change, even during a recount:
-- A view is skipped as in the future exactly when it's over a minute ahead at its first reading.
+**Pins and the clock.** A pin or an unpin reads the windows' lines again, which is a *recount*.
+However the clock moves, and even if pins change during a recount:
+- A view is skipped as in the future exactly when it's over a minute ahead as it's first read.
 - After a recount, the board has the same windows, true counts, gaps and "too early" as it would
   have had without one. No chart is made in the middle of a recount.
-- A pin is refused only if it would take a slice's last shared counter, and changes no other pin.
+- A pin is refused only if it would leave a slice no counter for the other questions. Pinning or
+  unpinning one question changes no other pin.
 
-**Outbreaks,** by the true counts at their checks:
-- One is recorded only if its question doubled and gained N, and never while it's too early or there's
-  a gap. Before holds its earlier count then, and Peak its highest count at any of its checks.
-- It's `going on` only if its count reached the bar at its last check, and `over` only if that was
-  below the bar and no recent slice was empty. One that's over never changes.
-- Every open outbreak gets every check. One leaves the list at a check only if it has fallen below
-  its bar, and some are then marked as left out. The list never has more than 100.
-- Until some are left out, a question with no open outbreak is always recorded if it would break out
-  even with both windows' doubts against it.
-- Setting a pin changes no outbreak. A line makes a check exactly when it's the first reading of a
-  counted view that moves the windows on, and the board then has the true counts that it would have
-  had with no recount. No other line changes an outbreak.
+**Outbreaks.** Each check goes by the true counts at that moment, so it leaves out views that arrive
+late.
+- An outbreak is recorded only if its question doubled and gained N, and never while it's too early
+  or there's a gap. Before holds its earlier count then, and Peak its highest count at its checks.
+- It's `going on` only if its count reached the bar at its last check. It's `over` only if its count
+  was below the bar and no recent slice was empty, and it then never changes. That it's called over
+  as soon as it can be is only tested.
+- Every open outbreak gets every check. The list never has more than 100. A check removes one only if
+  it has fallen below its bar, and the list is then marked "some left out".
+- A question with no open outbreak is always recorded if it would break out even with both windows'
+  doubts against it, unless the list is marked "some left out". That this happens only when the list
+  is full is only tested.
+- Each view that moves the windows on makes one check, and no other line changes an outbreak. A pin
+  changes none either, and its recount repeats no check, skips none, and changes no true count.
 
-That last point, and the first two about pins, assume that the lines arrive in the file's order, and
-that reading again from an offset gives the same lines. That's only tested, and an edit that isn't
-noticed (see NOTES.md) makes it false. All the proofs are about calls that return: none rules out a
-panic or a hang.
+**The proofs about pins, the clock and checks stop where the file changes.** They assume that lines
+are read in order, and that a recount gets the same lines again. That's only tested, and an edit that
+isn't noticed (see Limits) makes it false. When a file counts as replaced is only tested too. The
+counts then start again and the outbreak list is emptied, and a pin can bring that about, by finding
+that an old file has been cut short.
 
 ## What's checked as it runs
 If a recount reaches the end of the file without getting back to the last view, the board starts
