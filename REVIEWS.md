@@ -60,3 +60,62 @@ All of it was on the built program, in a real terminal.
 - A file reached through a link, a link that's moved, and a pipe that takes the log's name.
 - Extreme options, screens down to 1 by 1, a stop of 65 seconds, and closing the terminal.
 - 10,000 questions of 60,000 letters each, which took 3 seconds to read, 4 to pin, and 2 GB.
+
+## 2027-01-07, at 17483a7
+The same code, looking where the review above didn't. I found no new bug. That review's bug and its
+seven questions still stand.
+
+Below, the screen is 80 by 24, times are Unix seconds, and the options are the defaults unless others
+are given. A span such as 0–3000 leaves out its last second.
+
+### For the owner to decide
+I saw each of these, and they could hurt a user. The worst come first. README.md or NOTES.md gives
+the rule behind each, except 4.
+1. **A surge straight after an outage leaves no trace.** With `--outbreak 100`, `a` has a view a second
+   in 0–3000, except in 1200–1560, and X has 100 a second in 1560–1860. The list says "No outbreak
+   recorded." Without the outage, X is there with a peak of 30,000. That's just when people would hit
+   an error. Should the list say that there was a time when it couldn't tell?
+2. **A morning's rise in traffic can fill the list, and shut out a real outbreak.** With
+   `--slice 6m --outbreak 100`, 120 questions go from 1 view in ten seconds to 3, and stay there. Six
+   hours later, 100 of them are still `going on`, each with a peak of 1,080. X had 180,000 views in
+   half an hour meanwhile, and was never recorded. The line already ended with "some left out".
+3. **A question that stays popular hides its own next outbreak.** With `--outbreak 100`, `a` has a view
+   a second throughout, and X from 900. Look at the list, and go back. X then has 500 a second in
+   6000–6300. Afterward the line still reads "1 open, 0 new", and only the old row's Peak has changed.
+4. **The panel's history can be blank for the top question.** With `--window 120`, which is an hour,
+   `a` has a view a second in 0–7200, and X has 100 a second in 4000–6000. X's row reads 200,000 and
+   ▲ +200,000, but its history is empty, since only the last 26 of the 240 slices are drawn. That
+   starts at `--window 14`. A test shows that it's deliberate, but the screen, README.md and NOTES.md
+   don't mention it. Should slices be added together to fit? `--slice 6m` shows the whole surge.
+5. **A cut first line can turn "too early" into a false rise.** `a` has 10 views a second in
+   1799150428–1799151000, and is "too early". Put the end of a line first, as `tail -c` can leave it:
+   `404 left-pad not found`. That's taken for a view in 1970, and `a` reads 3,000, 2,720, ▲ +280, with
+   no line skipped. With `--window 1 --outbreak 100`, `a` has an outbreak.
+6. **An outage in the recent window reads as "not rising".** `a` goes from 1 view a second to 4 at 900,
+   the file ends at 1200, and 930–1170 is missing. The row reads 240, 300, not rising, and `r` says "No
+   question is surely rising." Only the holes in the history show that four minutes of five are gone.
+7. **`--rotated` says nothing of a file that it missed.** With `--slice 10s --window 2`, `a` has 10
+   views a second in 1000–1040. The log was rotated at 1012 and 1019 while the board was suspended.
+   The row then read 200, 130, ▲ +70, with no note.
+8. **`--outbreak` can delay the first chart by minutes.** With `--window 120`, a log of 30 days at 2
+   views a second took 1 second without `--outbreak 1000`, and 125 with it.
+9. **`p` on the top row doesn't undo itself.** With `b` above `c`, select `c` and press `p` three
+   times. That pins `c`, unpins it, and pins `b`.
+10. **Running out of open files is for good.** With `--rotated` and a limit of 24 files, the board
+    stalled after 14 files in one window, and said why. It says "still trying", but a later file that
+    would have let all the old ones go was never read.
+
+### What I tried
+All of it was on the built program, in a real terminal.
+- 30 random runs against an independent count of about 1,600 rows and of the skipped lines. They mixed
+  lines on both sides of 64 KiB, CRLF, byte-order marks, bad UTF-8, blank lines, late and future views,
+  rotations in the middle of a line, and repeated pins, with `--outbreak` and up to 40,000 slices.
+- A pin past 5 GB into a file. The log's folder replaced, a link to its folder moved, the log deleted,
+  and a folder in its place, each with and without `--rotated`.
+- `-`, `/dev/stdin`, the screen sent into the log itself, options before the file, and odd file names.
+- The years 0 and 1, Unix milliseconds, and a space in place of the `T`, which is skipped and counted.
+- Hindi, Thai, Arabic, Japanese and Korean titles, and random mixes of wide, joined and zero-width
+  letters, in both lists and panels, down to 3 columns.
+- The mouse, paging and resizing on a live log, a held key with a million counters, Ctrl-Z and `fg`,
+  and four signals, each of which put the terminal back.
+- `traffic` with extreme options and a full disk.
