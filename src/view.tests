@@ -1202,3 +1202,43 @@ test "it does so on a long run, which has big counts in every list" {
 
   expect lines.any(line => line.starts_with("◆") and line.contains(","))
 }
+
+// A view of `a` in each slice from 1000 to 1110, each followed by the others of its second.
+fn twelve_slices(others_at: fn(Int) -> Text) -> Text {
+  var contents = ""
+  for second in 1000..=1110 by 10 { contents.add(views(second, "a") + others_at(second)) }
+  contents
+}
+
+fn numbered(count: Size) -> List<Text> { List.filled_by(count, at => "q{(at + 1).zero_pad(3)}") }
+
+// From 1030 on, q001 to q100 have 10 views in each slice. A surge has 500.
+fn Screen.with_full_list(surges: [(Int, Str)]) -> Screen {
+  contents = twelve_slices(second => {
+    crowd = if second >= 1030 { numbered(100) } else { [] }
+    crowd.map(question => burst(second, question, 10)).join("")
+      + surges.filter(surge => surge.0 == second).map(surge => burst(second, surge.1, 500)).join("")
+  })
+
+  Screen.in_notation(:full, contents, outbreak_gain: 10)
+}
+
+fn crowd_rows(count: Size) -> List<Text> {
+  numbered(count).map(question => "{question} 00:17:20 0 20 going on")
+}
+
+test "a full list pushes out an old outbreak, even before a later one that's over" {
+  var screen = Screen.with_full_list([(1070, "X"), (1100, "Y")])
+  expect screen.outbreak_line() == "Outbreaks: 99 open, 100 new, some left out"
+  screen.session.resize((80, 120))
+  rows = screen.outbreaks()
+  expect rows[0] == "Y 00:18:30 0 500 going on" and rows[1..99] == crowd_rows(98)
+  expect rows[99..] == ["X 00:18:00 0 500 over 00:18:20"]
+}
+
+test "a full list has no room while none of its outbreaks is over or old" {
+  var screen = Screen.with_full_list([(1050, "X")])
+  expect screen.outbreak_line() == "Outbreaks: 100 open, 100 new, some left out"
+  screen.session.resize((80, 120))
+  expect screen.outbreaks() == crowd_rows(100)
+}
