@@ -77,6 +77,12 @@ pub spec fn Outbreak.follows(self, was: Outbreak, board: Board) -> Bool {
     and identical(@boards, was.boards + [board])
 }
 
+// Whether it's neither over nor old at a check of `board`. It's old two windows after it began.
+pub spec fn Outbreak.is_young(self, board: Board) -> Bool {
+  window = board.settings.slices_per_window * board.settings.slice_length.micros()
+  @state is not :over(_) and board.end().micros() - @began.micros() < 2 * window
+}
+
 // Whether a question has surely doubled, and gained enough. The bar itself could overflow here.
 pub fn breaks_out(recent: Range, earlier: Range, min_gain: MinGain) -> Bool {
   recent.low - earlier.high >= max(earlier.high, min_gain)

@@ -37,15 +37,20 @@ spec fn stands_out(question: Text, board: Board, min_gain: Int) -> Bool {
       >= max(2 * earlier, earlier + min_gain)
 }
 
+// Whether it's full, has none that's over or old, and says that some are left out.
+spec fn OutbreakList.has_no_room(self, board: Board) -> Bool {
+  @has_left_out and @listed.size == 100 and every entry in @listed { entry.is_young(board) }
+}
+
 // Checks the windows as they stand. This takes time for each counter and each slice.
 pub fn OutbreakList.check(edit self, board: Board, min_gain: MinGain) {
   proved require board.settings.outbreak_gain == min_gain
   claim @follows(old self, board)
 
-  // A question that stands out is never missed in silence.
+  // A question that stands out is never missed in silence, or while the list could make room.
   claim every question: Text {
     if stands_out(question, board, min_gain) {
-      @has_left_out
+      @has_no_room(board)
         or (any entry in old @listed { entry.question == question and entry.state is not :over(_) })
         or any entry in @listed { entry.question == question and entry.state is :going_on }
     }

@@ -25,6 +25,7 @@ pub type PlainOutbreaks {
   views: Map<Int, Map<Text, Int>> = Map(),
   entries: List<Entry> = [],
   pub readonly pushed_out: Int = 0,
+  pub readonly pushed_out_open: Int = 0,
   pub readonly not_recorded: Int = 0,
 }
 
@@ -92,14 +93,23 @@ fn PlainOutbreaks.in_order(self) -> List<Entry> {
 
 fn PlainOutbreaks.record(edit self, take entry: Entry) {
   @entries = @in_order()
-  if @entries.size < 100 {
-    @entries.push(entry)
-  } else if @entries[99].is_over() {
-    @entries[99] = entry
-    @pushed_out += 1
-  } else {
+  if @entries.size < 100 { return @entries.push(entry) }
+
+  may_go = @entries.filter(other => other.is_over() or @is_old(other, now: entry.began))
+  first_began = may_go.map(other => other.began).min()
+  goes = may_go.last_where(other => other.began == first_began) else {
     @not_recorded += 1
+    return
   }
+
+  @pushed_out += 1
+  if not goes.is_over() { @pushed_out_open += 1 }
+  @entries.retain(other => other != goes)
+  @entries.push(entry)
+}
+
+fn PlainOutbreaks.is_old(self, entry: Entry, now: Int) -> Bool {
+  now >= entry.began + 2 * @slices_per_window * slice_seconds
 }
 
 fn clock(second: Int) -> Text { time.format(Moment.from_seconds(second))[11..19] }
