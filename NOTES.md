@@ -23,6 +23,7 @@
     same outbreaks, however fast they arrive.
 11. `--short` changes only how numbers are written. The rows, their order and ranks, which of them are
     rising or red, and the outbreaks are the same as without it.
+12. An outbreak is never refused room while the list has one that's over or old.
 
 ## Other rules
 - Time comes from the file and not the clock, so an old log shows its last two windows. After ten
@@ -64,6 +65,8 @@
 - A view makes one check however far it moves the windows, and a skipped line makes none.
 - A question can't break out at the check that calls its last outbreak over. One that found no room
   can at any later check.
+- A check settles the states before it makes room, so on a tie, one that it has just called over is
+  pushed out before an open one.
 - The newest outbreak is the one that began last, whenever it ended.
 - Outbreaks are shown as they're recorded, so in a backlog they're ahead of the chart, and their
   states are those of the last check so far. Keys are answered between checks.

@@ -95,9 +95,14 @@ at least N and has surely doubled, unless it has an open outbreak.
   for good, once that's surely below the bar and no slice of the recent window is empty. Otherwise
   it's `unclear`. A pin makes the counts of later checks exact, and revises no earlier one.
 
-The list holds 100 outbreaks, which use no counters. Open ones come first, and then the newest. A
-further one pushes out the last if that's over, and otherwise isn't recorded. Either way, the line
-then ends with ", some left out". Whatever starts the counts again also empties the list.
+An open outbreak is *old* at a check that's two windows or more after its Began, which is ten minutes
+by default.
+
+The list holds 100 outbreaks, which use no counters. Open ones come first, and then the newest. When
+it's full, a further one pushes out the one that began first, of those that are over or old, so **an
+open outbreak can be pushed out.** On a tie, the one listed last goes. If none is over or old, the
+further one isn't recorded. Either way, the line then ends with ", some left out". Whatever starts
+the counts again also empties the list.
 
 **It costs speed.** A check takes time for every counter in use and every slice, which is about a
 millisecond with the default settings. A backlog has a check for each slice that it covers, so the
@@ -179,10 +184,12 @@ late.
   was below the bar and no recent slice was empty, and it then never changes. That it's called over
   as soon as it can be is only tested.
 - Every open outbreak gets every check. The list never has more than 100. A check removes one only if
-  it has fallen below its bar, and the list is then marked "some left out".
-- A question with no open outbreak is always recorded if it would break out even with both windows'
-  doubts against it, unless the list is marked "some left out". That this happens only when the list
-  is full is only tested.
+  it's old or has fallen below its bar, and the list is then marked "some left out". Which of those
+  goes, and that none does before the list is full, are only tested.
+- An outbreak is refused room only if the list has 100, none of which is over or old. The list is
+  then marked "some left out".
+- Unless it's refused room, a question with no open outbreak is always recorded if it would break out
+  even with both windows' doubts against it.
 - Each view that moves the windows on makes one check, and no other line changes an outbreak. A pin
   changes none either, and its recount repeats no check, skips none, and changes no true count.
 
@@ -201,7 +208,7 @@ again and says that the file was replaced.
   to the right offset, and carrying on after a failed read. So are the counts of skipped lines.
 - **Rotations:** joining the files, and letting old ones go. A generated test compares a rotated log
   with an unbroken one while pins change.
-- **The rest of the outbreak rules:** their times and order, which get room, that a question has one
+- **The rest of the outbreak rules:** their times and order, which of a check's get room, that a question has one
   open at a time, that ranges and states are no vaguer than they have to be, and the line, the list
   and the panel. Generated tests compare the line and the list with a plain count, and check that the
   same views give the same outbreaks however they're read, rotated and recounted.

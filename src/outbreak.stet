@@ -16,7 +16,7 @@ pub type Check {
   claim every question: Text {
     @recent.brackets(question, @board.true_count(question, :recent))
   }
-  claim @has_empty_slice == @board.has_recent_gap()
+  claim @has_empty_slice == @board.has_recent_gap() and @time == @board.end()
 
 pub fn Check.of(board: Board) -> Check {
   claim identical(result.board, board) and result.recent.ceiling <= board.most_doubt(:recent)
@@ -77,6 +77,10 @@ pub spec fn Outbreak.follows(self, was: Outbreak, board: Board) -> Bool {
     and identical(@boards, was.boards + [board])
 }
 
+pub spec fn Outbreak.begins_at(self, board: Board) -> Bool {
+  @state is :going_on and @began == board.end() and identical(@boards, [board])
+}
+
 // Whether it's neither over nor old at a check of `board`. It's old two windows after it began.
 pub spec fn Outbreak.is_young(self, board: Board) -> Bool {
   window = board.settings.slices_per_window * board.settings.slice_length.micros()
@@ -100,9 +104,7 @@ pub fn Outbreak.begin(
   claim (result is not none)
     == (check.recent.low(question)
       >= max(2 * earlier.high(question), earlier.high(question) + min_gain))
-  claim if result is some(new) {
-    new.question == question and new.state is :going_on and identical(new.boards, [check.board])
-  }
+  claim if result is some(new) { new.question == question and new.begins_at(check.board) }
 
   (peak, before) = (check.recent.range(question), earlier.range(question))
   if not breaks_out(peak, before, min_gain) { return none }
@@ -111,6 +113,13 @@ pub fn Outbreak.begin(
 }
 
 pub fn Outbreak.is_open(self) -> Bool { @state is not :over(_) }
+
+pub fn Outbreak.is_over_or_old(self, board: Board) -> Bool {
+  claim result == not @is_young(board)
+
+  slices_since = (board.end() - @began) / board.settings.slice_length
+  not @is_open() or slices_since >= board.settings.slice_count()
+}
 
 // Settles the state at a later check, unless it's over.
 pub fn Outbreak.update(edit self, check: Check) {

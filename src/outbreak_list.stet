@@ -14,7 +14,8 @@ pub type OutbreakList {
   claim @listed.size <= 100
 
 // Whether this is what one check of `board` makes of `was`. Each outbreak has had that check or
-// begins at it. None is lost unless it has fallen below its bar, and the list then says so.
+// begins at it. None is lost unless it's old or has fallen below its bar, and the list then says
+// so.
 pub spec fn OutbreakList.follows(self, was: OutbreakList, board: Board) -> Bool {
   @check_count == was.check_count + 1
     and (every entry in @listed {
@@ -23,7 +24,8 @@ pub spec fn OutbreakList.follows(self, was: OutbreakList, board: Board) -> Bool 
     and (every before in was.listed {
       (any entry in @listed { entry.follows(before, board) })
         or (@has_left_out
-          and (before.state is :over(_) or board.true_count(before.question, :recent) < before.bar))
+          and (not before.is_young(board)
+            or board.true_count(before.question, :recent) < before.bar))
     })
 }
 
@@ -65,7 +67,7 @@ pub fn OutbreakList.check(edit self, board: Board, min_gain: MinGain) {
   begun: List<Outbreak> = if can_begin { @begun_at(check, board, min_gain) } else { [] }
 
   @settle(check)
-  @admit(begun)
+  @admit(begun, board)
 }
 
 fn OutbreakList.settle(edit self, check: Check) {
@@ -82,27 +84,32 @@ fn OutbreakList.settle(edit self, check: Check) {
   @sort()
 }
 
-fn OutbreakList.admit(edit self, begun: [Outbreak]) {
-  proved require every new in begun { new.state is :going_on }
-  claim @has_admitted(old self, begun)
+fn OutbreakList.admit(edit self, begun: [Outbreak], board: Board) {
+  proved require every new in begun { new.is_young(board) }
+  claim @has_admitted(old self, begun, board)
 
   for at, new in begun {
-    invariant @has_admitted(old self, begun[..at])
+    invariant @has_admitted(old self, begun[..at], board)
 
-    @add(new)
+    if not @add(new, board) { break }
   }
 
   @sort()
 }
 
-spec fn OutbreakList.has_admitted(self, was: OutbreakList, begun: [Outbreak]) -> Bool {
+spec fn OutbreakList.has_admitted(
+  self,
+  was: OutbreakList,
+  begun: [Outbreak],
+  board: Board,
+) -> Bool {
   @check_count == was.check_count
     and (@has_left_out or not was.has_left_out)
     and (every entry in @listed { is_among(entry, was.listed) or is_among(entry, begun) })
     and (every entry in was.listed {
-      is_among(entry, @listed) or (@has_left_out and entry.state is :over(_))
+      is_among(entry, @listed) or (@has_left_out and not entry.is_young(board))
     })
-    and every new in begun { is_among(new, @listed) or @has_left_out }
+    and every new in begun { is_among(new, @listed) or @has_no_room(board) }
 }
 
 spec fn is_among(entry: Outbreak, entries: [Outbreak]) -> Bool {
@@ -113,7 +120,7 @@ spec fn is_among(entry: Outbreak, entries: [Outbreak]) -> Bool {
 fn OutbreakList.begun_at(self, check: Check, board: Board, min_gain: MinGain) -> List<Outbreak> {
   proved require identical(check.board, board) and check.recent.ceiling <= board.most_doubt(:recent)
   proved require board.can_judge_trends() and board.settings.outbreak_gain == min_gain
-  claim every new in result { new.state is :going_on and identical(new.boards, [board]) }
+  claim every new in result { new.begins_at(board) }
   claim every question: Text {
     if stands_out(question, board, min_gain) {
       (any entry in @listed { entry.question == question and entry.state is not :over(_) })
@@ -148,21 +155,38 @@ fn OutbreakList.has_open(self, question: Str) -> Bool {
   @listed.any(entry => entry.is_open() and entry.question == question)
 }
 
-// It goes in front, so that those that are over stay last.
-fn OutbreakList.add(edit self, take new: Outbreak) {
-  claim @has_admitted(old self, [new])
+// Returns false if there's no room. It goes in front, so that those that may go stay in order.
+fn OutbreakList.add(edit self, take new: Outbreak, board: Board) -> Bool {
+  claim @has_admitted(old self, [new], board)
+  claim if result { is_among(new, @listed) } else { @has_no_room(board) }
 
   if @listed.size == max_outbreaks {
     @has_left_out = true
-    if @listed[max_outbreaks - 1].is_open() { return }
-    _ = @listed.pop()
+    at = @first_to_go(board) else return false
+    _ = @listed.remove(at)
   }
 
   @listed.insert(0, new)
+  true
+}
+
+// Of those that are over or old, the one that began first. On a tie, it's the one listed last.
+fn OutbreakList.first_to_go(self, board: Board) -> Size? {
+  claim (result is none) == every entry in @listed { entry.is_young(board) }
+  claim if result is some(at) { at < @listed.size and not @listed[at].is_young(board) }
+
+  var first: Size? = none
+  for at, entry in @listed {
+    if not entry.is_over_or_old(board) { continue }
+    if not (first is some(other) and @listed[other].began < entry.began) { first = at }
+  }
+
+  first
 }
 
 fn OutbreakList.sort(edit self) {
   claim @has_left_out == old @has_left_out and @check_count == old @check_count
+  claim @listed.size == old @listed.size
   claim every entry in @listed { is_among(entry, old @listed) }
   claim every entry in old @listed { is_among(entry, @listed) }
 

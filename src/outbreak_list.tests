@@ -88,7 +88,7 @@ test "bigger gains get room first, and one that found none can have it later" {
   expect site.listed()[0] == ("q100", 30, true)
 }
 
-test "a full list pushes out its last, once the same check has settled the states" {
+test "a full list pushes out one that's over, once the same check has settled the states" {
   var site = Site.new()
   site.add_slices(["", spikes(1, 100)])
   expect site.listed().size == 100 and not site.list.has_left_out
@@ -98,4 +98,12 @@ test "a full list pushes out its last, once the same check has settled the state
     == [("q101", 30, true), ("q102", 30, true), ("q004", 20, true)]
   expect site.listed().last_items(2) == [("q100", 20, true), ("q001", 20, false)]
   expect site.listed().size == 100 and site.list.has_left_out
+}
+
+test "of old outbreaks that began together, one that's over goes first, and then the last question" {
+  var site = Site.new()
+  site.add_slices(["", spikes(1, 100), spikes(1, 100), spikes(2, 102)])
+  expect site.listed().first_items(3)
+    == [("q101", 40, true), ("q102", 40, true), ("q002", 20, true)]
+  expect site.listed().last() == ("q099", 20, true) and site.listed().size == 100
 }
