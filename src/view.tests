@@ -1258,3 +1258,31 @@ test "a full list has no room while none of its outbreaks is over or old" {
   screen.session.resize((80, 120))
   expect screen.outbreaks() == crowd_rows(100)
 }
+
+// From 1030 on, b has 10 views in each slice. It has 500 more at `surge`.
+fn Screen.with_popular_question(surge: Int) -> Screen {
+  contents = twelve_slices(second => {
+    if second < 1030 {
+      ""
+    } else {
+      burst(second, "b", if second == surge { 510 } else { 10 })
+    }
+  })
+
+  Screen.in_notation(:full, contents, outbreak_gain: 10)
+}
+
+test "a question whose outbreak is old breaks out again, and a pin marks both rows" {
+  var screen = Screen.with_popular_question(surge: 1070)
+  expect screen.outbreak_line() == "Outbreaks: 1 open, 2 new"
+  rows: List<Text> = ["b 00:17:20 0 520 going on", "b 00:18:00 20 520 over 00:18:20"]
+  expect screen.outbreaks() == rows
+  screen.press("opo")
+  expect screen.outbreaks() == rows.map(row => "◆ {row}")
+}
+
+test "it doesn't before its outbreak is old" {
+  var screen = Screen.with_popular_question(surge: 1050)
+  expect screen.outbreak_line() == "Outbreaks: 1 open, 1 new"
+  expect screen.outbreaks() == ["b 00:17:20 0 520 going on"]
+}
