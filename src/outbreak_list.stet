@@ -49,12 +49,12 @@ pub fn OutbreakList.check(edit self, board: Board, min_gain: MinGain) {
   proved require board.settings.outbreak_gain == min_gain
   claim @follows(old self, board)
 
-  // A question that stands out is never missed in silence, or while the list could make room.
+  // A question that stands out gets a new outbreak, unless it has a young one or there's no room.
   claim every question: Text {
     if stands_out(question, board, min_gain) {
       @has_no_room(board)
-        or (any entry in old @listed { entry.question == question and entry.state is not :over(_) })
-        or any entry in @listed { entry.question == question and entry.state is :going_on }
+        or (any entry in old @listed { entry.question == question and entry.is_young(board) })
+        or any entry in @listed { entry.question == question and entry.begins_at(board) }
     }
   }
 

@@ -65,7 +65,8 @@ fn PlainOutbreaks.check(edit self, first_second: Int) {
   earlier_start = recent_start - @slices_per_window
   (recents, earliers) = (@counts(recent_start), @counts(earlier_start))
   is_recent_full = @is_full(recent_start)
-  were_open = Set.of(@entries.filter(entry => not entry.is_over()).map(entry => entry.question))
+  young = @entries.filter(entry => not entry.is_over() and not @is_old(entry, now))
+  held_back = Set.of(young.map(entry => entry.question))
   for edit entry in @entries {
     if entry.is_over() { continue }
     recent = recents.get(entry.question) else 0
@@ -81,7 +82,7 @@ fn PlainOutbreaks.check(edit self, first_second: Int) {
   for (loss, question) in by_gain.sorted() {
     before = earliers.get(question) else 0
     (peak, bar) = (before - loss, max(2 * before, before + @min_gain))
-    if peak >= bar and not were_open.has(question) {
+    if peak >= bar and not held_back.has(question) {
       @record(Entry { question, began: now, before, bar, peak, state: "going on", is_new: true })
     }
   }
@@ -110,6 +111,11 @@ fn PlainOutbreaks.record(edit self, take entry: Entry) {
 
 fn PlainOutbreaks.is_old(self, entry: Entry, now: Int) -> Bool {
   now >= entry.began + 2 * @slices_per_window * slice_seconds
+}
+
+pub fn PlainOutbreaks.has_question_open_twice(self) -> Bool {
+  open = @entries.filter(entry => not entry.is_over()).map(entry => entry.question)
+  Set.of(open).size < open.size
 }
 
 fn clock(second: Int) -> Text { time.format(Moment.from_seconds(second))[11..19] }

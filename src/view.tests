@@ -1007,15 +1007,18 @@ test "they are on a long run too, in which the list overflows" {
 test "they are when questions stay popular" {
   set_time_limit(120s)
   var trial = OutbreakTrial.new(each(1, 2, 3), 3), rng = random.new(1), regulars = 0
+  var had_question_open_twice = false
   for _ in 0..60 {
     trial.view(if rng.chance(0.05) { 20 } else { 10 }, 0, 1)
     if rng.chance(0.3) { regulars = rng.below(160) }
     for question in 0..regulars { trial.view(0, question, 4) }
     for _ in 0..rng.below(8) { trial.view(0, rng.below(200), 1 + rng.below(40)) }
     if rng.chance(0.7) { trial.run(:look) }
+    if trial.model.has_question_open_twice() { had_question_open_twice = true }
   }
 
   trial.run(:look)
+  expect had_question_open_twice
   expect trial.model.pushed_out > trial.model.pushed_out_open > 0 and trial.model.not_recorded > 0
 }
 
