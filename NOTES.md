@@ -63,8 +63,8 @@
 - If the file can't be opened at the start, the exit code is 1. If a later read fails, the screen
   says so, and it's tried again.
 - A view makes one check however far it moves the windows, and a skipped line makes none.
-- A question can't break out at the check that calls its last outbreak over. One that found no room
-  can at any later check.
+- A question can't break out at the check that calls its last outbreak over, unless that one is old
+  by then. One that found no room can at any later check.
 - A check settles the states before it makes room, so on a tie, one that it has just called over is
   pushed out before an open one.
 - The newest outbreak is the one that began last, whenever it ended.

@@ -87,7 +87,7 @@ With `--outbreak N`, nobody has to watch. Every list has a line such as "Outbrea
 
 Just before a view moves the windows on, the board makes a *check* of them, in a backlog too. Its
 time is the end of the recent window's last slice. A question breaks out at a check if it's rising by
-at least N and has surely doubled, unless it has an open outbreak.
+at least N and has surely doubled, unless it has an open outbreak that isn't old.
 - **Before** is its earlier range then. Its *bar*, which the panel gives, is the top of that range,
   doubled or plus N, whichever is more.
 - **Peak** runs from the highest low end to the highest high end of its recent ranges at its checks.
@@ -96,7 +96,8 @@ at least N and has surely doubled, unless it has an open outbreak.
   it's `unclear`. A pin makes the counts of later checks exact, and revises no earlier one.
 
 An open outbreak is *old* at a check that's two windows or more after its Began, which is ten minutes
-by default.
+by default. Its question can then break out again. The further outbreak is new, and has its own row,
+Before, bar and Peak. The old one carries on by its own bar, and each counts as open until it's over.
 
 The list holds 100 outbreaks, which use no counters. Open ones come first, and then the newest. When
 it's full, a further one pushes out the one that began first, of those that are over or old, so **an
@@ -188,8 +189,8 @@ late.
   goes, and that none does before the list is full, are only tested.
 - An outbreak is refused room only if the list has 100, none of which is over or old. The list is
   then marked "some left out".
-- Unless it's refused room, a question with no open outbreak is always recorded if it would break out
-  even with both windows' doubts against it.
+- Unless it's refused room, a question always gets a new outbreak if it would break out even with both
+  windows' doubts against it, and any that it already has are over or old.
 - Each view that moves the windows on makes one check, and no other line changes an outbreak. A pin
   changes none either, and its recount repeats no check, skips none, and changes no true count.
 
@@ -208,8 +209,8 @@ again and says that the file was replaced.
   to the right offset, and carrying on after a failed read. So are the counts of skipped lines.
 - **Rotations:** joining the files, and letting old ones go. A generated test compares a rotated log
   with an unbroken one while pins change.
-- **The rest of the outbreak rules:** their times and order, which of a check's get room, that a question has one
-  open at a time, that ranges and states are no vaguer than they have to be, and the line, the list
+- **The rest of the outbreak rules:** their times and order, which of a check's get room, that an open
+  one holds its question back until it's old, that ranges and states are no vaguer than they have to be, and the line, the list
   and the panel. Generated tests compare the line and the list with a plain count, and check that the
   same views give the same outbreaks however they're read, rotated and recounted.
 - **From the chart to the screen:** the options, the keys, the order of the rows, showing the latest

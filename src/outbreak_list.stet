@@ -62,7 +62,7 @@ pub fn OutbreakList.check(edit self, board: Board, min_gain: MinGain) {
   can_begin = board.coverage() is :whole
   if not can_begin and not @listed.any(entry => entry.is_open()) { return }
 
-  // These are found first, since an outbreak that ends now still holds its question back.
+  // These are found first, since a young outbreak that ends now still holds its question back.
   check = Check.of(board)
   begun: List<Outbreak> = if can_begin { @begun_at(check, board, min_gain) } else { [] }
 
@@ -123,7 +123,7 @@ fn OutbreakList.begun_at(self, check: Check, board: Board, min_gain: MinGain) ->
   claim every new in result { new.begins_at(board) }
   claim every question: Text {
     if stands_out(question, board, min_gain) {
-      (any entry in @listed { entry.question == question and entry.state is not :over(_) })
+      (any entry in @listed { entry.question == question and entry.is_young(board) })
         or any new in result { new.question == question }
     }
   }
@@ -134,13 +134,13 @@ fn OutbreakList.begun_at(self, check: Check, board: Board, min_gain: MinGain) ->
   for at, question in questions {
     invariant every done in questions[..at] {
       if stands_out(done, board, min_gain) {
-        (any entry in @listed { entry.question == done and entry.state is not :over(_) })
+        (any entry in @listed { entry.question == done and entry.is_young(board) })
           or any new in begun { new.question == done }
       }
     }
 
     new = Outbreak.begin(question, check, earlier, min_gain) else continue
-    if not @has_open(question) { begun.push(new) }
+    if not @holds_back(question, board) { begun.push(new) }
   }
 
   prove every question: Text {
@@ -151,8 +151,8 @@ fn OutbreakList.begun_at(self, check: Check, board: Board, min_gain: MinGain) ->
   begun
 }
 
-fn OutbreakList.has_open(self, question: Str) -> Bool {
-  @listed.any(entry => entry.is_open() and entry.question == question)
+fn OutbreakList.holds_back(self, question: Str, board: Board) -> Bool {
+  @listed.any(entry => entry.question == question and not entry.is_over_or_old(board))
 }
 
 // Returns false if there's no room. It goes in front, so that those that may go stay in order.

@@ -48,13 +48,13 @@ test "nothing begins while it's too early or there's a gap, but an outbreak can 
   expect site.listed() == [("c", 40, false)]
 }
 
-test "a question has one open outbreak at a time, and can break out anew after it" {
+test "a young outbreak holds its question back, which can break out anew after it" {
   var site = Site.new()
   site.add_slices(["", "a a a", "a ".repeat(9), "", "a a a"])
   expect site.listed() == [("a", 50, true), ("a", 20, false)]
 }
 
-test "a question doesn't break out at the check that ends its outbreak, but can at the next" {
+test "a question doesn't break out at the check that ends its young outbreak, but can at the next" {
   var site = Site.new(slices_per_window: 3)
   site.add_slices(["a ".repeat(10), "", "", "a ".repeat(3), "a ".repeat(3), "a ".repeat(14)])
   expect site.listed() == [("a", 60, true)]
@@ -63,6 +63,18 @@ test "a question doesn't break out at the check that ends its outbreak, but can 
   expect site.listed() == [("a", 60, false)]
   site.add_slices([""])
   expect site.listed() == [("a", 80, true), ("a", 60, false)]
+}
+
+test "it can at the check that ends an old one" {
+  var site = Site.new(slices_per_window: 2)
+  site.add_slices(["a ".repeat(10), "", "", "a ".repeat(20), ""])
+  site.second += 10
+  site.add_slices([""])  // The empty slice keeps it open, and a late view then fills that.
+  _ = site.board.add(Moment.from_seconds(50), "steady")
+  expect site.listed() == [("a", 40, true)]
+
+  site.add_slices(["a a a"])
+  expect site.listed() == [("a", 80, true), ("a", 40, false)]
 }
 
 test "open outbreaks come first, then the newest, and then they're by question" {
