@@ -48,7 +48,7 @@ pub fn rows(lines: [Text]) -> List<ShownRow> {
 
 // The lines from the outbreak list's header to the next blank one.
 pub fn outbreak_rows(lines: [Text]) -> List<Text> {
-  header = lines.find("Question Began Before Peak State") else return []
+  header = lines.find_where(line => line.ends_with("Peak State")) else return []
   below = lines[header + 1..]
   below[..below.find("") else panic("the table fills the screen")]
 }

@@ -1289,3 +1289,39 @@ test "it doesn't before its outbreak is old" {
   expect screen.outbreak_line() == "Outbreaks: 1 open, 1 new"
   expect screen.outbreaks() == ["b 00:17:20 0 520 going on"]
 }
+
+const npm_error = "npm ERR! 404 left-pad not found"
+
+// An outbreak that's over, with counts that four counters can't make exact.
+fn Screen.after_npm_error(notation: Notation) -> Screen {
+  contents = "1000 a\n"
+    + burst(1000, npm_error, 22_504)
+    + "1010 a\n1020 a\n1030 a\n"
+    + burst(1031, npm_error, 191_375)
+    + "1040 a\n1050 a\n1060 a\n1070 a\n"
+  var screen = Screen.in_notation(notation, contents, counters: 4, outbreak_gain: 1000)
+  screen.now = Moment.from_seconds(90_000)
+  screen.press("o")
+  screen
+}
+
+test "after a day, State gives up its time for the question, and then Began goes" {
+  set_time_limit(120s)
+  var screen = Screen.after_npm_error(:full)
+  counts = "22,504–22,505 191,375–191,376"
+  expect screen.lines()[3] == "npm ERR! 404 left-pad n… 00:17:20 {counts} over 00:17:40"
+
+  append("90000 a\n")
+  for (width, header, row) in [
+    (80, "Question Began", "npm ERR! 404 left-pa… 1970-01-01 00:17:20 {counts} over"),
+    (60, "Question", "npm ERR! 404 left-pa… {counts} over"),
+    (120, "Question Began", "{npm_error} 1970-01-01 00:17:20 {counts} over 1970-01-01 00:17:40"),
+  ] {
+    screen.session.resize((width, 24))
+    lines = screen.lines()
+    expect lines[2] == "{header} Before Peak State" and lines[3] == row
+    panel = screen_text.panel(lines).join(" ")
+    expect panel.contains("Began 1970-01-01 00:17:20 UTC")
+    expect panel.contains("Over 1970-01-01 00:17:40 UTC")
+  }
+}
