@@ -75,6 +75,9 @@
 - The outbreak list opens at its top row, and its selection stays with an outbreak, not a question.
   `o` goes back to the list and the question that I left.
 - A time in the outbreak list has its date unless it's in the 24 hours up to the heading's last view.
+- The 20 columns that a cut question keeps in the outbreak list don't include its "…". A question
+  that fits whole needs no more, and one that's scrolled out of sight counts too.
+- The room that `--short` saves in the outbreak list can bring back State's time or the Began column.
 - `--short` rounds a range's low end and a gain down, and a range's high end and the most for a
   question with no counter up, each to the nearest count that it can write.
 - A count gets its unit and its decimal after it's rounded, so 9,950 goes up to `10k`, and 999,001 to

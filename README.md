@@ -95,6 +95,9 @@ at least N and has surely doubled, unless it has an open outbreak that isn't old
   for good, once that's surely below the bar and no slice of the recent window is empty. Otherwise
   it's `unclear`. A pin makes the counts of later checks exact, and revises no earlier one.
 
+Where a question would be cut to under 20 columns, State leaves out its time, in every row. If that
+isn't enough, the Began column goes too. The panel still gives both.
+
 An open outbreak is *old* at a check that's two windows or more after its Began, which is ten minutes
 by default. Its question can then break out again. The further outbreak is new, and has its own row,
 Before, bar and Peak. The old one carries on by its own bar, and each counts as open until it's over.
@@ -212,7 +215,8 @@ again and says that the file was replaced.
 - **The rest of the outbreak rules:** their times and order, which of a check's get room, that an open
   one holds its question back until it's old, that ranges and states are no vaguer than they have to be, and the line, the list
   and the panel. Generated tests compare the line and the list with a plain count, and check that the
-  same views give the same outbreaks however they're read, rotated and recounted.
+  same views give the same outbreaks however they're read, rotated and recounted. Another checks what
+  the list leaves out, on screens of 20 to 90 columns.
 - **From the chart to the screen:** the options, the keys, the order of the rows, showing the latest
   chart, the windows' times in the heading, what `r` says of an empty list, wrapping a long question,
   and all other text, bars and colors.

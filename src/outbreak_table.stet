@@ -1,5 +1,6 @@
 // The table of outbreaks.
 import printf
+import unicode
 import extra/term_ui as ui
 import extra/tui { Style }
 import ./app { App }
@@ -17,12 +18,26 @@ table Column | title: Str | align: ui.Align | min_screen_width: Size {
   state      | "State"    | :left           | 0
 }
 
+// What's left out of every row, so that no question is cut to under `min_question_width`.
+table Layout    | has_over_time: Bool | has_began: Bool {
+  whole         | true                | true
+  without_time  | false               | true
+  without_began | false               | false
+}
+
+// The ellipsis doesn't count.
+const min_question_width = 20
+
+const scroll_bar_width = 1
+
 pub fn show(edit app: App) {
   ui.with_size((width, _) => {
-    shown = Column.all.filter(column => width >= column.min_screen_width)
+    layout = Layout.all.first_where(choice => has_room_for_questions(app, choice, width))
+      else Layout.without_began
+    shown = shown_columns(layout, width)
     columns = shown.map(column => ui.TableColumn {
       title: column.title,
-      width: column_width(app, column),
+      width: if column is :question { :fill } else { :fixed(column_width(app, column, layout)) },
       align: column.align,
     })
 
@@ -34,7 +49,7 @@ pub fn show(edit app: App) {
       (at, position) => {
         (entry, column) = (app.outbreaks()[at], shown[position])
         ui.label(
-          cell_text(app, entry, column),
+          cell_text(app, entry, column, layout),
           style: cell_style(entry, column),
           align: column.align,
         )
@@ -43,18 +58,36 @@ pub fn show(edit app: App) {
   })
 }
 
-// The question gets the room that the others don't need.
-fn column_width(app: App, column: Column) -> ui.Length {
-  if column is :question { return :fill }
-  var width = max(column.title.size, 1)
-  for entry in app.outbreaks() {
-    width = max(width, cell_text(app, entry, column).char_count())
-  }
-
-  :fixed(width)
+fn shown_columns(layout: Layout, screen_width: Size) -> List<Column> {
+  Column.all.filter(column => {
+    screen_width >= column.min_screen_width and (layout.has_began or column is not :began)
+  })
 }
 
-fn cell_text(app: App, entry: Outbreak, column: Column) -> Text {
+// The question gets the room that the others don't need, each with a space to set it apart.
+fn has_room_for_questions(app: App, layout: Layout, screen_width: Size) -> Bool {
+  others = shown_columns(layout, screen_width).filter(column => column is not :question)
+  taken = scroll_bar_width + others.sum(column => column_width(app, column, layout) + 1)
+  app.outbreaks()
+    .all(entry => shows_enough(cell_text(app, entry, :question, layout), screen_width - taken))
+}
+
+fn shows_enough(question: Str, room: Int) -> Bool {
+  before_ellipsis = unicode.truncate(question, room - 1, ellipsis: "")
+  unicode.display_width(before_ellipsis) >= min_question_width
+    or unicode.display_width(question) <= room
+}
+
+fn column_width(app: App, column: Column, layout: Layout) -> Size {
+  var width = max(column.title.size, 1)
+  for entry in app.outbreaks() {
+    width = max(width, cell_text(app, entry, column, layout).char_count())
+  }
+
+  width
+}
+
+fn cell_text(app: App, entry: Outbreak, column: Column, layout: Layout) -> Text {
   latest_view = app.snapshot.times?.latest_view
   match column {
     :pin => if app.is_pinned(entry.question) { "◆" } else { "" }
@@ -62,7 +95,8 @@ fn cell_text(app: App, entry: Outbreak, column: Column) -> Text {
     :began => words.when(entry.began, latest_view)
     :before => words.range(entry.before, app.notation)
     :peak => words.range(entry.peak, app.notation)
-    :state => words.state(entry.state, latest_view)
+    :state if layout.has_over_time => words.state_and_time(entry.state, latest_view)
+    :state => words.state(entry.state)
   }
 }
 

@@ -1396,7 +1396,7 @@ test "at any width, the outbreak list gives up just what its questions need" (
   var screen = Screen.for_outbreaks(contents)
   screen.press("o")
   for width in 20..=90 {
-    screen.session.resize((width, 24))
+    screen.session.resize((width, 40))  // The panel has to leave room for both rows.
     expect screen.lines()[3..5] == rows_that_fit(rows, width)
   }
 }

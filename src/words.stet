@@ -90,12 +90,15 @@ pub fn when(moment: Moment, seen_from: Moment?) -> Text {
   }
 }
 
-pub fn state(of_outbreak: State, seen_from: Moment?) -> Text {
-  match of_outbreak {
-    :going_on => "going on"
-    :unclear => "unclear"
-    :over(moment) => "over {when(moment, seen_from)}"
-  }
+pub table state(of_outbreak: State) -> Str {
+  :going_on => "going on"
+  :unclear  => "unclear"
+  :over(_)  => "over"
+}
+
+pub fn state_and_time(of_outbreak: State, seen_from: Moment?) -> Text {
+  :over(moment) = of_outbreak else return state(of_outbreak)
+  "{state(of_outbreak)} {when(moment, seen_from)}"
 }
 
 pub fn began_sentence(entry: Outbreak) -> Text {
