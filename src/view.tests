@@ -1400,3 +1400,47 @@ test "at any width, the outbreak list gives up just what its questions need" (
     expect screen.lines()[3..5] == rows_that_fit(rows, width)
   }
 }
+
+// X has 500 views at 1060. If logging was down, there are none at all at 1040 and 1050.
+fn surge_at_1060(was_down: Bool) -> Text {
+  before: Text = if was_down { steady_views } else { steady_views + "1040 a\n1050 a\n" }
+  before + "1060 a\n" + burst(1060, "X", 500) + "1070 a\n1080 a\n1090 a\n1100 a\n1110 a\n1120 a\n"
+}
+
+// The line that's under the one that counts the outbreaks, if it's about a gap.
+fn Screen.gap_line(edit self) -> Text? {
+  lines = @lines()
+  under = lines[(try lines.find_where(line => line.starts_with("Outbreaks"))) + 1]
+  if under.starts_with("A gap") { under } else { none }
+}
+
+test "every list says that a gap may have hidden outbreaks, until the counts start again" {
+  var screen = Screen.in_notation(:full, surge_at_1060(was_down: true), outbreak_gain: 10)
+  screen.press(each("", "p") + each("", "r", "o"))
+  expect screen.outbreak_line() == "Outbreaks: 0 open, 0 new"
+  expect screen.gap_line() == "A gap in the file may have hidden outbreaks, up to 00:18:10."
+
+  rotate("1130 a\n")
+  expect screen.notes()[0].starts_with("The file was replaced") and screen.gap_line() is none
+}
+
+test "the line about a gap has the date once it's a day old" {
+  (second, date) = each((1089, ""), (1090, "1970-01-01 "))
+  var screen = Screen.for_outbreaks(surge_at_1060(was_down: true) + "{86_400 + second} a\n")
+  expect screen.gap_line() == "A gap in the file may have hidden outbreaks, up to {date}00:18:10."
+}
+
+test "nothing is said of a gap without --outbreak, or if there was none" {
+  var without = Screen.in_notation(:full, surge_at_1060(was_down: true))
+  expect not without.lines().join("").contains("gap")
+
+  var screen = Screen.in_notation(:full, surge_at_1060(was_down: false), outbreak_gain: 10)
+  expect screen.gap_line() is none and screen.outbreaks() == ["X 00:17:50 0 500 over 00:18:10"]
+}
+
+test "a check that's made while it's too early isn't one in a gap" {
+  var screen = Screen.for_outbreaks("1001 a\n1030 a\n1040 a\n")
+  expect screen.gap_line() is none
+  append("1050 a\n")
+  expect screen.gap_line() == "A gap in the file may have hidden outbreaks, up to 00:17:30."
+}
