@@ -24,6 +24,7 @@ pub type PlainOutbreaks {
   last_slice: Int = 0,
   views: Map<Int, Map<Text, Int>> = Map(),
   entries: List<Entry> = [],
+  checks_in_gaps: List<Int> = [],
   pub readonly pushed_out: Int = 0,
   pub readonly pushed_out_open: Int = 0,
   pub readonly not_recorded: Int = 0,
@@ -76,7 +77,8 @@ fn PlainOutbreaks.check(edit self, first_second: Int) {
     if recent < entry.bar and is_recent_full { entry.state = "over {clock(now)}" }
   }
 
-  if first_second > earlier_start * slice_seconds or not @is_full(earlier_start) { return }
+  if first_second > earlier_start * slice_seconds { return }
+  if not @is_full(earlier_start) { return @checks_in_gaps.push(now) }
   by_gain =
     recents.map((question, recent) => ((earliers.get(question) else 0) - recent, copy question))
   for (loss, question) in by_gain.sorted() {
@@ -125,6 +127,10 @@ pub fn PlainOutbreaks.line(self) -> Text {
     (@entries.count(entry => not entry.is_over()), @entries.count(entry => entry.is_new))
   ending = if @pushed_out + @not_recorded > 0 { ", some left out" } else { "" }
   "Outbreaks: {open} open, {new} new{ending}"
+}
+
+pub fn PlainOutbreaks.gap_line(self) -> Text? {
+  "A gap in the file may have hidden outbreaks, up to {clock(try @checks_in_gaps.max())}."
 }
 
 // Returns the rows without their pins. After this, none is new.

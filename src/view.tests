@@ -968,7 +968,7 @@ fn OutbreakTrial.run(edit self, step: OutbreakStep) {
 }
 
 fn OutbreakTrial.look(edit self, keys: Str) {
-  expect @screen.outbreak_line() == @model.line()
+  expect @screen.outbreak_line() == @model.line() and @screen.gap_line() == @model.gap_line()
   @screen.press("o" + keys)
   rows = screen_text.outbreak_rows(@screen.lines())
   expect rows.map(row => copy row.trim_prefix("◆ ")) == @model.look()
@@ -1443,4 +1443,29 @@ test "a check that's made while it's too early isn't one in a gap" {
   expect screen.gap_line() is none
   append("1050 a\n")
   expect screen.gap_line() == "A gap in the file may have hidden outbreaks, up to 00:17:30."
+}
+
+// A slice has a view of q0 and a burst, all of which are lost if logging is down.
+data SiteSlice { question: Question, views: FewViews, is_down: Bool }
+
+test "the list has the outbreaks that a log with no outage would give, or says that it may not" (
+  slices_per_window: SlicesPerWindow,
+  slices: List<SiteSlice>,
+) {
+  // Only here does the model get views that the file doesn't.
+  var trial = OutbreakTrial.new(slices_per_window, 3)
+  for slice in slices {
+    for (jump, question, count) in [(10, 0, 1), (0, slice.question, slice.views)] {
+      if slice.is_down {
+        trial.latest += jump
+        trial.model.add(trial.latest, "q{question}", count)
+      } else {
+        trial.view(jump, question, count)
+      }
+    }
+  }
+
+  // The last slice has to reach the earlier window, and be checked there.
+  for _ in 0..=slices_per_window { trial.run(:next_slice) }
+  expect trial.screen.outbreaks() == trial.model.look() or trial.screen.gap_line() is not none
 }
