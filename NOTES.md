@@ -1,6 +1,9 @@
 # Notes
 
 ## Open questions
+- Should the line about a gap come sooner? As the ticket says, it waits for a check while trends are
+  `gap`. An outage that's shorter than a window is at first only in the recent one, so rule 13 is met
+  up to a window after logging came back, and until then the list can look all clear.
 - How should `--short` write a count that isn't round? The ticket doesn't say, and its cases are all
   round. Writing 1,234 as `1.2k` would break rule 1, so for now it's `1.2k–1.3k`, though that's
   longer than the full number. Should a count stay in full wherever that's no longer?
@@ -24,6 +27,7 @@
 11. `--short` changes only how numbers are written. The rows, their order and ranks, which of them are
     rising or red, and the outbreaks are the same as without it.
 12. An outbreak is never refused room while the list has one that's over or old.
+13. If a gap could have kept an outbreak from being recorded, I'm told.
 
 ## Other rules
 - Time comes from the file and not the clock, so an old log shows its last two windows. After ten
@@ -74,7 +78,9 @@
   unseen. A replaced file also clears "some left out".
 - The outbreak list opens at its top row, and its selection stays with an outbreak, not a question.
   `o` goes back to the list and the question that I left.
-- A time in the outbreak list has its date unless it's in the 24 hours up to the heading's last view.
+- A time in the outbreak list, or in the line about a gap, has its date unless it's in the 24 hours up
+  to the heading's last view.
+- The line about a gap stays even if a late view fills the gap, since no check is made again.
 - The 20 columns that a cut question keeps in the outbreak list don't include its "…". A question
   that fits whole needs no more, and one that's scrolled out of sight counts too.
 - The room that `--short` saves in the outbreak list can bring back State's time or the Began column.

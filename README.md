@@ -108,6 +108,10 @@ open outbreak can be pushed out.** On a tie, the one listed last goes. If none i
 further one isn't recorded. Either way, the line then ends with ", some left out". Whatever starts
 the counts again also empties the list.
 
+No outbreak begins while trends are `gap`. Once a check has been made while they are, every list also
+says "A gap in the file may have hidden outbreaks, up to 13:52:30.", with the time of the latest such
+check. That stays until the counts start again.
+
 **It costs speed.** A check takes time for every counter in use and every slice, which is about a
 millisecond with the default settings. A backlog has a check for each slice that it covers, so the
 cost is greatest with few views to a slice, or many slices to a window. These were timed by hand:
@@ -124,7 +128,8 @@ Keys are answered between checks. With a million counters, one can wait most of 
 ## Limits
 - An outbreak is recorded up to a slice late, since a check waits for a view of a later slice.
 - An outbreak that begins around a gap can be missed, since none begins while trends are `gap` or
-  "too early".
+  "too early". The line about a gap comes only once that has reached the earlier window, which can be
+  a window after logging came back.
 - Outbreaks aren't saved, so a restart finds only those that are still in the file.
 - A break in the log that empties no slice isn't noticed, so steady questions can rise after it.
 - A site that's quiet for a whole slice looks like a gap, so it needs a longer `--slice`.
@@ -194,8 +199,11 @@ late.
   then marked "some left out".
 - Unless it's refused room, a question always gets a new outbreak if it would break out even with both
   windows' doubts against it, and any that it already has are over or old.
-- Each view that moves the windows on makes one check, and no other line changes an outbreak. A pin
-  changes none either, and its recount repeats no check, skips none, and changes no true count.
+- A check that's made while trends are `gap` sets the time for the line about a gap, and no other
+  check changes that time. That an empty slice always leads to such a check, if the log goes on, is
+  only tested.
+- Each view that moves the windows on makes one check, and no other line changes an outbreak or that
+  time. Nor does a pin, and its recount repeats no check, skips none, and changes no true count.
 
 **The proofs about pins, the clock and checks stop where the file changes.** They assume that lines
 are read in order, and that a recount gets the same lines again. That's only tested, and an edit that
@@ -213,8 +221,8 @@ again and says that the file was replaced.
 - **Rotations:** joining the files, and letting old ones go. A generated test compares a rotated log
   with an unbroken one while pins change.
 - **The rest of the outbreak rules:** their times and order, which of a check's get room, that an open
-  one holds its question back until it's old, that ranges and states are no vaguer than they have to be, and the line, the list
-  and the panel. Generated tests compare the line and the list with a plain count, and check that the
+  one holds its question back until it's old, that ranges and states are no vaguer than they have to be, and the lines, the list
+  and the panel. Generated tests compare the lines and the list with a plain count, and check that the
   same views give the same outbreaks however they're read, rotated and recounted. Another checks what
   the list leaves out, on screens of 20 to 90 columns.
 - **From the chart to the screen:** the options, the keys, the order of the rows, showing the latest

@@ -393,6 +393,7 @@ fn Rotations.expect_same_outbreaks(edit self) {
   _ = unbroken.finish_round()
   expect @feed.outbreaks() == unbroken.outbreaks()
   expect @feed.tally.outbreaks.check_count == unbroken.tally.outbreaks.check_count
+  expect @feed.tally.outbreaks.last_gap_check == unbroken.tally.outbreaks.last_gap_check
 }
 
 test "the same views give the same outbreaks, however they're read, rotated and recounted" (

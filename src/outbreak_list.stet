@@ -9,6 +9,8 @@ pub type OutbreakList {
   pub readonly listed: List<Outbreak> = [],
   // Whether any has been pushed out, or has found no room.
   pub readonly has_left_out: Bool = false,
+  // The time of the latest check at which a gap kept any from beginning.
+  pub readonly last_gap_check: Moment? = none,
   pub readonly check_count: Size = 0,
 }
   claim @listed.size <= 100
@@ -17,7 +19,9 @@ pub type OutbreakList {
 // begins at it. None is lost unless it's old or has fallen below its bar, and the list then says
 // so.
 pub spec fn OutbreakList.follows(self, was: OutbreakList, board: Board) -> Bool {
+  is_in_gap = board.has_history() and board.has_gap()
   @check_count == was.check_count + 1
+    and @last_gap_check == (if is_in_gap { board.end() } else { was.last_gap_check })
     and (every entry in @listed {
       identical(entry.boards, [board]) or any before in was.listed { entry.follows(before, board) }
     })
@@ -59,7 +63,9 @@ pub fn OutbreakList.check(edit self, board: Board, min_gain: MinGain) {
   }
 
   @check_count += 1
-  can_begin = board.coverage() is :whole
+  coverage = board.coverage()
+  if coverage is :gap { @last_gap_check = board.end() }
+  can_begin = coverage is :whole
   if not can_begin and not @listed.any(entry => entry.is_open()) { return }
 
   // These are found first, since a young outbreak that ends now still holds its question back.

@@ -43,7 +43,7 @@ pub fn show(edit app: App, now: Moment) {
     ui.spacer()
   }
 
-  if app.has_outbreak_list() { outbreak_line(app) }
+  if app.has_outbreak_list() { outbreak_lines(app) }
   footnotes(app, now)
   keys(edit app, now)
 }
@@ -128,13 +128,16 @@ fn status(app: App, now: Moment) -> Run {
   Run { text: "○ last view {words.age(silence)} ago", style: warning }
 }
 
-fn outbreak_line(app: App) {
+fn outbreak_lines(app: App) {
   (open, new) = (app.outbreaks().count(outbreak => outbreak.is_open()), app.new_outbreak_count())
   ending = if app.feed.tally.outbreaks.has_left_out { ", some left out" } else { "" }
   ui.text(
     "Outbreaks: {open} open, {new} new{ending}",
     style: if open + new > 0 { Style { color: :red, bold: true } } else { dim },
   )
+  if app.feed.tally.outbreaks.last_gap_check is some(moment) {
+    ui.text(words.gap_sentence(moment, app.snapshot.times?.latest_view), style: warning)
+  }
 }
 
 // What the table leaves out.

@@ -101,6 +101,10 @@ pub fn state_and_time(of_outbreak: State, seen_from: Moment?) -> Text {
   "{state(of_outbreak)} {when(moment, seen_from)}"
 }
 
+pub fn gap_sentence(last_gap_check: Moment, seen_from: Moment?) -> Text {
+  "A gap in the file may have hidden outbreaks, up to {when(last_gap_check, seen_from)}."
+}
+
 pub fn began_sentence(entry: Outbreak) -> Text {
   bar = entry.bar.with_noun("recent view", "recent views")
   "Began {dated(entry.began)} UTC. Its bar is {bar}."
