@@ -1469,3 +1469,15 @@ test "the list has the outbreaks that a log with no outage would give, or says t
   for _ in 0..=slices_per_window { trial.run(:next_slice) }
   expect trial.screen.outbreaks() == trial.model.look() or trial.screen.gap_line() is not none
 }
+
+test "--short leaves a count in full unless it's shorter written briefly" {
+  contents =
+    steady_views + burst(1031, "b", 270_060) + burst(1031, "c", 12_000) + burst(1031, "d", 1250)
+  var screen = Screen.in_notation(:short, contents)
+  expect screen.rows()[..3] == ["1 b 270,060 0 ▲ +270k", "2 c 12k 0 ▲ +12k", "3 d 1,250 0 ▲ +1.2k"]
+}
+
+test "--short still shortens an outbreak's narrow ranges" {
+  var screen = Screen.after_npm_error(:short)
+  expect screen.lines()[3] == "{npm_error} 00:17:20 22k–23k 191k–192k over 00:17:40"
+}
