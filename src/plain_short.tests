@@ -35,19 +35,20 @@ fn lowest_from(digits: Str) -> Text {
   forms[forms.partition_point(form => form.count < count)].text
 }
 
-// The narrowest short range that holds all of a full one.
-fn range_around(cell: Str) -> Text {
+// The narrowest short range that holds all of a full one, if that has fewer characters.
+pub fn shorten_range(cell: Str) -> Text {
   if cell == "?" { return cell }
   (low, high) = cell.cut_text("–")
   (start, end) = (highest_up_to(low), lowest_from(high else low))
-  if start == end { start } else { "{start}–{end}" }
+  short = if start == end { start } else { "{start}–{end}" }
+  if short.char_count() < cell.char_count() { short } else { cell }
 }
 
 // In both tables, the counts are the third and the fourth cells after any pin.
 fn shorten_row(row: Str) -> Text {
   var cells = row.words().map(cell => "{cell}")
   first = if cells[0] == "◆" { 3 } else { 2 }
-  for at in [first, first + 1] { cells[at] = range_around(cells[at]) }
+  for at in [first, first + 1] { cells[at] = shorten_range(cells[at]) }
   if cells[first + 2] == "▲" { cells[first + 3] = "+" + highest_up_to(cells[first + 3]) }
   cells.join(" ")
 }
