@@ -4,9 +4,6 @@
 - Should the line about a gap come sooner? As the ticket says, it waits for a check while trends are
   `gap`. An outage that's shorter than a window is at first only in the recent one, so rule 13 is met
   up to a window after logging came back, and until then the list can look all clear.
-- How should `--short` write a count that isn't round? The ticket doesn't say, and its cases are all
-  round. Writing 1,234 as `1.2k` would break rule 1, so for now it's `1.2k–1.3k`, though that's
-  longer than the full number. Should a count stay in full wherever that's no longer?
 
 ## Rules that must always hold
 1. A question's true count is always within the range that I'm shown.
@@ -28,6 +25,7 @@
     rising or red, and the outbreaks are the same as without it.
 12. An outbreak is never refused room while the list has one that's over or old.
 13. If a gap could have kept an outbreak from being recorded, I'm told.
+14. `--short` never writes a count longer than it is in full.
 
 ## Other rules
 - Time comes from the file and not the clock, so an old log shows its last two windows. After ten
@@ -86,6 +84,7 @@
 - The room that `--short` saves in the outbreak list can bring back State's time or the Began column.
 - `--short` rounds a range's low end and a gain down, and a range's high end and the most for a
   question with no counter up, each to the nearest count that it can write.
+- A range is short or in full as a whole, so its two ends are never written in different ways.
 - A count gets its unit and its decimal after it's rounded, so 9,950 goes up to `10k`, and 999,001 to
   `1M`. There's no unit above `B`.
 - With `--short`, a row on the board has its full numbers just while it has its ◆, so they change when

@@ -62,12 +62,14 @@ rewritten in place starts the counts again either way, and so does an old one wh
 ## Short counts
 With `--short`, counts from 1,000 are in thousands (`k`), millions (`M`) or billions (`B`), with one
 decimal below ten of the unit. The question and its bar get any room that's saved. Each number is
-rounded the way that keeps it true, so a range only widens, and an exact count can become one:
+rounded the way that keeps it true, so a range only widens, and an exact count can become one. A count
+or a range stays in full unless writing it short takes fewer characters:
 
 | In full | Short |
 |-|-|
 | `12,000` | `12k` |
-| `1,234` | `1.2k–1.3k` |
+| `270,060` | `270,060`, since `270k–271k` is longer |
+| `12,345,678` | `12M–13M` |
 | `900–1,050` | `900–1.1k` |
 | `▲ +168,870` | `▲ +168k` |
 | `at most 11,474 recent views` | `at most 12k recent views` |
@@ -175,7 +177,7 @@ has left after the pins. With the default settings and no pins, that's one view 
 **Short counts.** The points above are about the full numbers. For `--short`, it's proved that
 rounding down or up gives the nearest count on that side that can be written briefly. That each
 number is rounded the right way and spelled right, so that a short range still holds the true count,
-is only tested.
+is only tested. So is that no count is longer than it is in full.
 
 **Pins and the clock.** A pin or an unpin reads the windows' lines again, which is a *recount*.
 However the clock moves, and even if pins change during a recount:

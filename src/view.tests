@@ -1105,7 +1105,7 @@ test "--short rounds each number the way that keeps it true" {
   expect screen_text.unlisted_ceiling(full.lines()) == 32_001
 
   var screen = Screen.in_notation(:short, contents, counters: 4)
-  expect screen.rows() == ["1+ a 2k–35k 1k–1.1k ▲ +939", "1+ b 1.9k–34k 0 ▲ +1.9k"]
+  expect screen.rows() == ["1+ a 2k–35k 1,061 ▲ +939", "1+ b 1.9k–34k 0 ▲ +1.9k"]
   expect screen.lines().has("A question with no counter had at most 33k recent views.")
 }
 
@@ -1129,7 +1129,7 @@ test "the question and its bar get the room that --short saves" {
 
 test "--short writes an outbreak briefly, even once it's pinned, and its bar in full" {
   (before, peak, cells, bar) =
-    each((2000, 25_000, "2k 25k", "4,000"), (2049, 25_999, "2k–2.1k 25k–26k", "4,098"))
+    each((2000, 25_000, "2k 25k", "4,000"), (2049, 25_999, "2,049 25,999", "4,098"))
   contents = burst(1000, "b", before) + steady_views + burst(1031, "b", peak) + "1040 a\n"
   var screen = Screen.in_notation(:short, contents, outbreak_gain: 1000)
   screen.press("o")

@@ -12,7 +12,8 @@ import ./tally { Skipped }
 // Whether a count is written like 12,000 or like 12k.
 pub type Notation = full | short
 
-// A bound is only ever rounded away from the true count, which could otherwise be outside it.
+// A bound is only ever rounded away from the true count, which could otherwise be outside it. One
+// bound by itself is never longer for that.
 fn lower_bound(count: Int, notation: Notation) -> Text {
   if notation is :short { short_count.rounded_down(count) } else { count.with_commas() }
 }
@@ -21,8 +22,13 @@ fn upper_bound(count: Int, notation: Notation) -> Text {
   if notation is :short { short_count.rounded_up(count) } else { count.with_commas() }
 }
 
-// An exact count that has to be rounded becomes a range too.
+// An exact count that has to be rounded becomes a range, which can be longer than it is in full.
 pub fn range(count: Range, notation: Notation) -> Text {
+  (asked_for, full) = (bounds(count, notation), bounds(count, :full))
+  if asked_for.char_count() < full.char_count() { asked_for } else { full }
+}
+
+fn bounds(count: Range, notation: Notation) -> Text {
   (low, high) = (lower_bound(count.low, notation), upper_bound(count.high, notation))
   if low == high { low } else { "{low}–{high}" }
 }
@@ -156,6 +162,8 @@ expect range(Range { low: 999, high: 1001 }, :full) == "999–1,001"
 expect range(Range { low: 7, high: 7 }, :full) == "7"
 expect range(Range { low: 900, high: 1100 }, :short) == "900–1.1k"
 expect range(Range { low: 22_504, high: 22_505 }, :short) == "22k–23k"
+expect range(Range { low: 1_234_567, high: 1_234_567 }, :short) == "1,234,567"
+expect range(Range { low: 12_345_678, high: 12_345_678 }, :short) == "12M–13M"
 expect trend(:rising(168_870), :short) == "▲ +168k"
 expect unlisted_sentence(1, each(Notation.all)).ends_with("at most 1 recent view.")
 expect rank(Rank { best: 2, worst: 2 }) == "2" and rank(Rank { best: 2, worst: 4 }) == "2–4"

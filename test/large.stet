@@ -127,6 +127,15 @@ fn has_exact_counts(row: Str) -> Bool {
   row.trim_prefix("◆").words().list()[2..4].all(cell => not cell.contains("–"))
 }
 
+// Below a million, a count is shorter written briefly unless it's exact and would have to be
+// rounded.
+fn is_brief(cell: Str, full: Str) -> Bool {
+  (low, high) = ends_of(full)
+  is_round = low % (if low < 10_000 { 100 } else { 1000 }) == 0
+  if high < 1000 or (low == high and not is_round) { return cell == full }
+  not cell.contains(",") and cell.char_count() < full.char_count()
+}
+
 // With --short, the rows are the same, and all that they say is still true.
 fn check_short_list(counts: Counts, full_rows: [Text]) {
   var board = Driver.start(rows: 120, is_short: true)
@@ -139,7 +148,9 @@ fn check_short_list(counts: Counts, full_rows: [Text]) {
     earlier = counts.earlier.get(cells[1]) else 0
     is_right = cells[..2] == full[..2]
       and cells[4] == full[4]
-      and not cells[2..].any(cell => cell.contains(","))
+      and is_brief(cells[2], full[2])
+      and is_brief(cells[3], full[3])
+      and not cells[4..].any(cell => cell.contains(","))
       and allows(cells[2], recent)
       and allows(cells[3], earlier)
       and (cells[4] != "▲" or number(cells[5]) <= recent - earlier)
