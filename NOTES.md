@@ -84,7 +84,6 @@
 - The room that `--short` saves in the outbreak list can bring back State's time or the Began column.
 - `--short` rounds a range's low end and a gain down, and a range's high end and the most for a
   question with no counter up, each to the nearest count that it can write.
-- A range is short or in full as a whole, so its two ends are never written in different ways.
 - A count gets its unit and its decimal after it's rounded, so 9,950 goes up to `10k`, and 999,001 to
   `1M`. There's no unit above `B`.
 - With `--short`, a row on the board has its full numbers just while it has its ◆, so they change when

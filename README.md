@@ -68,7 +68,7 @@ or a range stays in full unless writing it short takes fewer characters:
 | In full | Short |
 |-|-|
 | `12,000` | `12k` |
-| `270,060` | `270,060`, since `270k–271k` is longer |
+| `270,060` | `270,060`, since `270k–271k` would be longer |
 | `12,345,678` | `12M–13M` |
 | `900–1,050` | `900–1.1k` |
 | `▲ +168,870` | `▲ +168k` |
@@ -177,7 +177,7 @@ has left after the pins. With the default settings and no pins, that's one view 
 **Short counts.** The points above are about the full numbers. For `--short`, it's proved that
 rounding down or up gives the nearest count on that side that can be written briefly. That each
 number is rounded the right way and spelled right, so that a short range still holds the true count,
-is only tested. So is that no count is longer than it is in full.
+is only tested. That no count is written longer than it is in full is only tested too.
 
 **Pins and the clock.** A pin or an unpin reads the windows' lines again, which is a *recount*.
 However the clock moves, and even if pins change during a recount:
@@ -222,11 +222,12 @@ again and says that the file was replaced.
   to the right offset, and carrying on after a failed read. So are the counts of skipped lines.
 - **Rotations:** joining the files, and letting old ones go. A generated test compares a rotated log
   with an unbroken one while pins change.
-- **The rest of the outbreak rules:** their times and order, which of a check's get room, that an open
-  one holds its question back until it's old, that ranges and states are no vaguer than they have to be, and the lines, the list
-  and the panel. Generated tests compare the lines and the list with a plain count, and check that the
-  same views give the same outbreaks however they're read, rotated and recounted. Another checks what
-  the list leaves out, on screens of 20 to 90 columns.
+- **The rest of the outbreak rules:** their times and order, which get room first, that an open one
+  holds its question back until it's old, that ranges and states are no vaguer than they have to be,
+  the list and its panel, and the "Outbreaks" line and the one about a gap. Generated tests compare
+  those lines and the list with a plain count, and check that the same views give the same outbreaks
+  however they're read, rotated and recounted. Another checks which times the list leaves out, on
+  screens of 20 to 90 columns.
 - **From the chart to the screen:** the options, the keys, the order of the rows, showing the latest
   chart, the windows' times in the heading, what `r` says of an empty list, wrapping a long question,
   and all other text, bars and colors.

@@ -82,6 +82,7 @@ pub spec fn Outbreak.begins_at(self, board: Board) -> Bool {
 }
 
 // Whether it's neither over nor old at a check of `board`. It's old two windows after it began.
+// Until then it keeps its place in the list, and its question can't break out again.
 pub spec fn Outbreak.is_young(self, board: Board) -> Bool {
   window = board.settings.slices_per_window * board.settings.slice_length.micros()
   @state is not :over(_) and board.end().micros() - @began.micros() < 2 * window
