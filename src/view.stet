@@ -7,7 +7,7 @@ import ./outbreak_table
 import ./question_table
 import ./words
 
-const poll_interval = 250ms
+pub const poll_interval = 250ms
 const notice_time = 4s
 
 // A file with no views for this long is no longer called live.

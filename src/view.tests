@@ -1,95 +1,21 @@
-// A Session runs the view with no terminal.
 import io
 import random
 import system { FakeDisk }
 import unicode
-import ./board { MinGain, Settings }
-import ./feed { Feed }
 import ./plain_count { PlainCount }
 import ./plain_outbreaks { PlainOutbreaks }
 import ./plain_short
+import ./screen {
+  Screen, Setup, append, burst, down, old_path, path, rotate, save, steady_views, up, views,
+}
 import ./screen_text
 import ./words { Notation }
 
 with Fs, Disk, FileInfo, FileControl = FakeDisk.new()
 
-const path: Path = "views.log"
-const down = "\x1b[B"
-
-type Screen { app: App, session: ui.Session, now: Moment = Moment.from_seconds(20) }
-
-// Each window is one slice of ten seconds.
-fn Screen.new(counters_per_slice: Size, contents: Str, size: (Int, Int) = (80, 24)) -> Screen {
-  settings = Settings {
-    max_counters: 2 * counters_per_slice,
-    slice_length: 10s,
-    slices_per_window: 1,
-  }
-
-  Screen.with_settings(settings, contents, size)
-}
-
-// Each window is two slices of ten seconds, and every question has a counter.
-fn Screen.of_two_slices(contents: Str, is_rotated: Bool = false) -> Screen {
-  settings = Settings { max_counters: 10_000, slice_length: 10s, slices_per_window: 2 }
-  var screen = Screen.with_settings(settings, contents, (80, 24), is_rotated)
-  screen.now = Moment.from_seconds(2000)
-  screen
-}
-
-fn Screen.with_settings(
-  settings: Settings,
-  contents: Str,
-  size: (Int, Int),
-  is_rotated: Bool = false,
-  notation: Notation = :full,
-) -> Screen {
-  io.save(path, contents)
-  feed = Feed.open(path, settings, is_rotated: is_rotated)
-  var screen = Screen { app: App.new(feed, notation), session: ui.Session.new(size) }
-  _ = screen.render()
-  screen
-}
-
-fn Screen.render(edit self) -> tui.Frame {
-  @session.render((edit provider) => with ui.View = edit provider { show(edit @app, @now) })
-}
-
-// Lets one poll happen, and returns the lines on the screen, without bars or runs of spaces.
-fn Screen.lines(edit self) -> List<Text> {
-  @session.advance(poll_interval)
-  @render()
-    .text()
-    .lines()
-    .map(line => line.replace("━", "").replace("┄", "").words().list().join(" "))
-}
-
-fn Screen.press(edit self, keys: Str) {
-  @session.send_keys(keys)
-  _ = @render()
-}
-
-// Lets one poll happen, and returns the table's rows.
-fn Screen.rows(edit self) -> List<Text> { @lines()[3..3 + @app.row_count()] }
-
-fn Screen.selection(edit self) -> Text { ui.highlighted_text(@render()) }
-
-fn Screen.selected_question(edit self) -> Text? {
-  selection = @selection()
-  try selection.words().first_where(word => word.starts_with("q"))
-}
-
-fn views(second: Int, questions: Str) -> Text {
-  questions.words().map(question => "{second} {question}\n").join("")
-}
-
-fn append(text: Str) { io.open_to_write(path).add(text) }
-
 test "rows show ranges, ranks and trends" {
-  var screen = Screen.new(
-    4,
-    views(0, "b b b b c c c c") + views(15, "a a a a a a a a a c c c c x x y y b b b d"),
-  )
+  contents = views(0, "b b b b c c c c") + views(15, "a a a a a a a a a c c c c x x y y b b b d")
+  var screen = Screen.new(contents, Setup { counters: 8, window: 1, now: Moment.from_seconds(20) })
   lines = screen.lines()
   expect lines[..7] == [
     "Rising Questions ● live 6 of 8 counters",
@@ -104,22 +30,21 @@ test "rows show ranges, ranks and trends" {
 }
 
 test "an empty file says what a line should be, and the first view has no trend yet" {
-  var screen = Screen.new(4, "")
+  var screen = Screen.new("", Setup { counters: 8, window: 1 })
   expect screen.lines().any(line => line.starts_with("No views yet"))
   append(views(15, "a"))
   expect screen.lines().has("1 a 1 ? too early")
 }
 
 test "a file that begins at the very end of the earlier window has no trend" {
-  settings = Settings { max_counters: 2, slice_length: 1s, slices_per_window: 1 }
-  var screen = Screen.with_settings(settings, "10.999 a\n11.1 a\n11.5 a\n11.9 a\n", (80, 24))
+  var screen =
+    Screen.new("10.999 a\n11.1 a\n11.5 a\n11.9 a\n", Setup { counters: 2, slice: 1s, window: 1 })
   expect screen.lines()[3] == "1 a 3 ? too early"
 }
 
 test "an empty slice in the earlier window is a gap, until a late view fills it" {
-  var screen = Screen.of_two_slices("1000 a\n1020 a\n1030 a\n")
+  var screen = Screen.new("1000 a\n1020 a\n1030 a\n")
   is_pinned = each(false, true)
-  _ = screen.lines()
   if is_pinned { screen.press("p") }
   mark = if is_pinned { "◆ " } else { "" }
   expect screen.rows() == ["{mark}1 a 2 1 gap"]
@@ -132,7 +57,7 @@ test "an empty slice in the earlier window is a gap, until a late view fills it"
 }
 
 test "a stray old first line leaves a gap, until the earlier window has filled" {
-  var screen = Screen.of_two_slices("5 x\n1020 a\n1030 a\n")
+  var screen = Screen.new("5 x\n1020 a\n1030 a\n")
   expect screen.rows() == ["1 a 2 0 gap"]
   append("1040 a\n")
   expect screen.rows() == ["1 a 2 1 gap"]
@@ -141,15 +66,14 @@ test "a stray old first line leaves a gap, until the earlier window has filled" 
 }
 
 test "an empty slice in the recent window isn't a gap" {
-  var screen = Screen.of_two_slices("1000 a\n1010 a\n" + views(1030, "a a a"))
+  var screen = Screen.new("1000 a\n1010 a\n" + views(1030, "a a a"))
   expect screen.rows() == ["1 a 3 2 ▲ +1"]
   screen.press("p")
   expect screen.rows() == ["◆ 1 a 3 2 ▲ +1"]
 }
 
 test "the selection stays with its question, except on the top row" {
-  var screen = Screen.new(4, views(15, "one one one two two six"))
-  _ = screen.lines()
+  var screen = Screen.new(views(15, "one one one two two six"), Setup { counters: 8, window: 1 })
   append(views(15, "two two"))
   _ = screen.lines()
   expect screen.selection().contains("two")
@@ -161,13 +85,13 @@ test "the selection stays with its question, except on the top row" {
 }
 
 test "the screen admits to old views, skipped lines, a new file and a failed read" {
-  var screen = Screen.new(4, "15 a\noops\n")
-  screen.now = Moment.from_seconds(200)
+  var screen =
+    Screen.new("15 a\noops\n", Setup { counters: 8, window: 1, now: Moment.from_seconds(200) })
   lines = screen.lines()
   expect lines[0].contains("last view 3 min ago")
     and lines.has("Lines skipped: 1 not TIME QUESTION")
 
-  io.save(path, "15 b\n")
+  save("15 b\n")
   expect screen.lines().has("The file was replaced at 00:03:20 UTC, so counting started again.")
 
   Fs.denied = ["views.log"]
@@ -176,20 +100,8 @@ test "the screen admits to old views, skipped lines, a new file and a failed rea
   expect screen.lines().has("1 b 1 ? too early")
 }
 
-const steady_views = "1000 a\n1010 a\n1020 a\n1030 a\n"
-const old_path: Path = "views.log.1"
-
-fn rotate(contents: Str) {
-  io.rename(path, old_path)
-  io.save(path, contents)
-}
-
-fn Screen.notes(edit self) -> List<Text> {
-  @lines().filter(line => line.starts_with("Lines skipped") or line.contains("replaced"))
-}
-
 test "a rotated log carries on, and pins are exact after its old files are gone" {
-  var screen = Screen.of_two_slices(steady_views, is_rotated: true)
+  var screen = Screen.new(steady_views, Setup { is_rotated: true })
   expect screen.rows() == ["1 a 2 2 not rising"]
   rotate("")
   io.append_lines(old_path, "1031 b\n")
@@ -203,13 +115,12 @@ test "a rotated log carries on, and pins are exact after its old files are gone"
   expect screen.rows() == ["◆ 1 b 3 0 ▲ +3", "◆ 2 a 2 2 not rising"]
 
   rotate("1040 a\n")
-  screen.press("\x1b[Ap")
+  screen.press(up + "p")
   expect screen.rows() == ["◆ 2 a 2 2 not rising", "1 b 3 0 ▲ +3"] and screen.notes() == []
 }
 
 test "a rotation skips an unfinished line, and a file that's emptied still starts again" {
-  var screen = Screen.of_two_slices(steady_views, is_rotated: true)
-  _ = screen.lines()
+  var screen = Screen.new(steady_views, Setup { is_rotated: true, now: Moment.from_seconds(2000) })
   append("1031 b")
   rotate("1032 c\n")
   expect screen.rows() == ["1 a 2 2 not rising", "2 c 1 0 ▲ +1"]
@@ -225,7 +136,8 @@ test "a rotation skips an unfinished line, and a file that's emptied still start
 }
 
 test "an old file that's cut short starts the counts again, once a pin needs it" {
-  var screen = Screen.of_two_slices(steady_views, is_rotated: true)
+  save(steady_views)
+  var screen = Screen.before_reading(Setup { is_rotated: true, now: Moment.from_seconds(2000) })
   rotate("1032 a\n")
   _ = screen.lines()
   io.open_to_write(old_path).resize(each(0, steady_views.size - 1))
@@ -237,8 +149,7 @@ test "an old file that's cut short starts the counts again, once a pin needs it"
 }
 
 test "without --rotated, a rotation starts the counts again" {
-  var screen = Screen.of_two_slices(steady_views)
-  _ = screen.lines()
+  var screen = Screen.new(steady_views, Setup { now: Moment.from_seconds(2000) })
   rotate("1032 b\n1033 b\n")
   expect screen.notes() == ["The file was replaced at 00:33:20 UTC, so counting started again."]
   expect screen.rows() == ["1 b 2 ? too early"]
@@ -248,9 +159,7 @@ test "without --rotated, a rotation starts the counts again" {
 }
 
 test "the heading dates windows that are days long" {
-  settings = Settings { max_counters: 14, slice_length: 24h, slices_per_window: 7 }
-  var screen = Screen.with_settings(settings, "2027-01-03T18:03:20Z a\n", (80, 24))
-  screen.now = Moment.from_seconds(1_799_000_000)
+  var screen = Screen.new("2027-01-03T18:03:20Z a\n", Setup { counters: 14, slice: 24h, window: 7 })
   expect screen.lines()[1..3] == [
     "Recent 2026-12-28 00:00:00–2027-01-03 18:03:20,",
     "earlier 2026-12-21 00:00:00–2026-12-28 00:00:00, UTC",
@@ -275,11 +184,16 @@ test "every time on the screen reads back as the moment that it stands for" (
   time_since_replaced: Span,
 ) {
   (length, latest) = (slice.seconds(), 1_728_000_000 + time_of_view.seconds() - 1)
-  settings = Settings { max_counters: 6, slice_length: 1s * length, slices_per_window }
-  var screen = Screen.with_settings(settings, "", (80, 24))
   replaced = Moment.from_seconds(latest)
-  screen.now = replaced
-  io.save(path, "{latest} a\n")
+  save("")
+  var screen = Screen.before_reading(Setup {
+    counters: 6,
+    slice: 1s * length,
+    window: slices_per_window,
+    now: replaced,
+  })
+
+  save("{latest} a\n")
   _ = screen.lines()
   screen.now += 1s * time_since_replaced.seconds()
   lines = screen.lines()
@@ -291,12 +205,13 @@ test "every time on the screen reads back as the moment that it stands for" (
 }
 
 test "a question can't send codes to the terminal" {
-  var screen = Screen.new(4, "15 a\x1b[2Jb\n")
+  var screen = Screen.new("15 a\x1b[2Jb\n", Setup { counters: 8, window: 1 })
   expect screen.lines().has("1 a\u{fffd}[2Jb 1 ? too early")
 }
 
 test "p pins the selected question, which is then exact and on top, and p again unpins it" {
-  var screen = Screen.new(3, views(0, "b b x x y y z") + views(15, "a a a a a a b x y z b b"))
+  contents = views(0, "b b x x y y z") + views(15, "a a a a a a b x y z b b")
+  var screen = Screen.new(contents, Setup { counters: 6, window: 1 })
   before = screen.lines()
   expect before[3..5] == ["1 a 6 0–2 ▲ +4", "2 b 2–4 0–2 unclear"]
 
@@ -309,8 +224,7 @@ test "p pins the selected question, which is then exact and on top, and p again 
 }
 
 test "p offers to unpin as soon as it's pressed, though the recount isn't over" {
-  var screen = Screen.new(3, views(15, "a"))
-  _ = screen.lines()
+  var screen = Screen.new(views(15, "a"), Setup { counters: 6, window: 1 })
   Fs.denied = ["views.log"]
   screen.press("p")
   expect screen.lines().any(line => line.starts_with("p unpin"))
@@ -319,7 +233,8 @@ test "p offers to unpin as soon as it's pressed, though the recount isn't over" 
 type PinStep = press_p | press_down | stall | resume
 
 test "p always does what the screen offers" (steps: List<PinStep>) {
-  var screen = Screen.new(6, views(15, "qa qa qa qb qb qc")), pins = Set<Text>()
+  var screen = Screen.new(views(15, "qa qa qa qb qb qc"), Setup { counters: 12, window: 1 })
+  var pins = Set<Text>()
   for step in steps {
     offers_unpin = screen.lines().any(line => line.starts_with("p unpin"))
     match step {
@@ -341,8 +256,7 @@ test "p always does what the screen offers" (steps: List<PinStep>) {
 }
 
 test "a pin that has no counter is refused, with the reason" {
-  var screen = Screen.new(2, views(15, "a a b"))
-  _ = screen.lines()
+  var screen = Screen.new(views(15, "a a b"), Setup { counters: 4, window: 1 })
   screen.press("p" + down + "p")
   lines = screen.lines()
   expect lines.count(line => line.contains("◆")) == 1
@@ -353,7 +267,8 @@ test "a pin that has no counter is refused, with the reason" {
 }
 
 test "r lists the rising questions by their gain, and r again lists them all" {
-  var screen = Screen.new(4, views(0, "a a a a b b b") + views(15, "a a a a b b b b c c"))
+  contents = views(0, "a a a a b b b") + views(15, "a a a a b b b b c c")
+  var screen = Screen.new(contents, Setup { counters: 8, window: 1 })
   before = screen.lines()
   screen.press("r")
   expect screen.lines()[3..6] == ["3 c 2 0 ▲ +2", "1 b 4 3 ▲ +1", ""]
@@ -363,7 +278,8 @@ test "r lists the rising questions by their gain, and r again lists them all" {
 }
 
 test "the list of rising questions may be empty" {
-  var screen = Screen.new(4, views(0, "a") + views(15, "a"))
+  save(views(0, "a") + views(15, "a"))
+  var screen = Screen.before_reading(Setup { counters: 8, window: 1 })
   screen.press("rp")
   expect screen.lines().has("No question is surely rising.")
 }
@@ -373,14 +289,15 @@ test "r gives no all-clear when no trend can be judged" {
     ("1032 b\n1033 b\n", "Too early to tell what's rising."),
     ("1000 a\n1020 a\n1030 a\n", "Can't tell what's rising: the earlier window has a gap."),
   )
-  var screen = Screen.of_two_slices(contents)
+  save(contents)
+  var screen = Screen.before_reading()
   screen.press("r")
   expect screen.lines()[2..5] == ["", sentence, ""]
 }
 
 test "bars share one scale, and give way to the question on a narrow screen" {
-  var screen = Screen.new(2, views(15, "a a a a a a a a b b c c"), size: (100, 24))
-  _ = screen.lines()
+  contents = views(15, "a a a a a a a a b b c c")
+  var screen = Screen.new(contents, Setup { counters: 4, window: 1, size: (100, 24) })
   bars = screen.render().text().lines()[3..5].map(line => (line.count("━"), line.count("┄")))
   expect bars == [(17, 0), (4, 5)]
 
@@ -389,7 +306,8 @@ test "bars share one scale, and give way to the question on a narrow screen" {
 }
 
 test "the panel explains the selected question, if there's room for it" {
-  var screen = Screen.new(3, views(0, "b b x x y y z") + views(15, "a a a a a a b x y z b b"))
+  contents = views(0, "b b x x y y z") + views(15, "a a a a a a b x y z b b")
+  var screen = Screen.new(contents, Setup { counters: 6, window: 1 })
   expect screen.lines().any(line => line.contains("Rising: at least 6 now, at most 2 before."))
   expect screen.lines().any(line => line.contains("Rank 1, for certain."))
 
@@ -409,8 +327,7 @@ fn Screen.panel_question(edit self) -> List<Text> {
 test "the panel shows a long question whole, and both ends of a very long one" {
   address =
     "/questions/tagged/python/how-do-i-fix-modulenotfounderror-after-an-upgrade-no-module-named-"
-  var screen =
-    Screen.of_two_slices(views(1000, "{address}numpy {address}yaml START{"x".repeat(60_000)}END"))
+  var screen = Screen.new(views(1000, "{address}numpy {address}yaml START{"x".repeat(60_000)}END"))
   rows = screen.rows()
   expect rows.size == 3 and rows.all(row => row.ends_with("… 1 ? too early"))
 
@@ -442,7 +359,7 @@ test "the panel shows all of a question that four lines can hold, and else all t
   width: ScreenWidth,
 ) {
   question = "<" + runs.map(((letter, repeats)) => letter.sample.repeat(repeats)).join("|") + ">"
-  var screen = Screen.new(2, "15 {question}\n", size: (width, 24))
+  var screen = Screen.new("15 {question}\n", Setup { counters: 4, window: 1, size: (width, 24) })
   lines = screen.panel_question()
   expect lines.size <= 4
 
@@ -464,7 +381,7 @@ test "the panel shows all of a question that four lines can hold, and else all t
 
 test "a question loses nothing until it's one letter too long for four lines" {
   size = each(76, 77, 304, 305)
-  var screen = Screen.new(2, views(15, "x".repeat(size)))
+  var screen = Screen.new(views(15, "x".repeat(size)), Setup { counters: 4, window: 1 })
   lines = screen.panel_question()
   expect lines.size == min(size.ceil_div(76), 4)
   expect lines.join("").count("x") == if size == 305 { 303 } else { size }
@@ -482,13 +399,15 @@ fn Screen.colored_in_table(edit self, color: tui.Color) -> List<Text> {
 }
 
 test "a rank is marked if it isn't certain" {
-  var screen = Screen.new(4, views(15, "a a a a a a a a a c c c c x x y y b b b d"))
+  contents = views(15, "a a a a a a a a a c c c c x x y y b b b d")
+  var screen = Screen.new(contents, Setup { counters: 8, window: 1 })
   expect screen.colored_in_table(:yellow) == ["2–3", "2–3", "3+"]
 }
 
 test "a question is red only if it has surely doubled" {
   // Each may have had two views before.
-  var screen = Screen.new(2, views(0, "x x y y z") + views(15, "a a a a b b b"))
+  contents = views(0, "x x y y z") + views(15, "a a a a b b b")
+  var screen = Screen.new(contents, Setup { counters: 4, window: 1 })
   expect screen.colored_in_table(:red) == ["a", "▲ +2"]
   expect screen.colored_in_table(:green) == ["▲ +1"]
 }
@@ -503,12 +422,8 @@ fn Screen.history_base(edit self) -> List<(Text, Bool)> {
 }
 
 test "the panel draws the selected question's slices, and dims the earlier ones" {
-  settings = Settings { max_counters: 8, slice_length: 10s, slices_per_window: 2 }
-  var screen = Screen.with_settings(
-    settings,
-    views(0, "a") + views(10, "b") + views(20, "a b") + views(30, "a"),
-    (96, 24),
-  )
+  contents = views(0, "a") + views(10, "b") + views(20, "a b") + views(30, "a")
+  var screen = Screen.new(contents, Setup { counters: 8, size: (96, 24) })
   slice = "█".repeat(8)
   expect screen.history_base() == [(slice, true), (slice.repeat(2), false)]
 
@@ -517,14 +432,14 @@ test "the panel draws the selected question's slices, and dims the earlier ones"
 }
 
 test "a history that doesn't fit leaves out its oldest slices" {
-  settings = Settings { max_counters: 80, slice_length: 1s, slices_per_window: 20 }
-  var screen =
-    Screen.with_settings(settings, views(0, "a") + views(38, "a") + views(39, "a"), (96, 24))
+  contents = views(0, "a") + views(38, "a") + views(39, "a")
+  var screen = Screen.new(contents, Setup { counters: 80, slice: 1s, window: 20, size: (96, 24) })
   expect screen.history_base() == [("██", false)]
 }
 
 test "a narrow screen leaves out the earlier count" {
-  var screen = Screen.new(2, views(0, "x") + views(15, "segfault"), size: (40, 12))
+  contents = views(0, "x") + views(15, "segfault")
+  var screen = Screen.new(contents, Setup { counters: 4, window: 1, size: (40, 12) })
   expect screen.lines().has("1 segfault 1 ▲ +1")
 }
 
@@ -543,10 +458,15 @@ type Limit = Size where 6 <= it <= 24
 type Trial { screen: Screen, model: PlainCount, shows_all: Bool = true }
 
 fn Trial.new(limit: Limit, slices_per_window: SlicesPerWindow) -> Trial {
-  slice_length = 1s * plain_count.slice_seconds
-  settings = Settings { max_counters: limit, slice_length, slices_per_window }
-  var screen = Screen.with_settings(settings, "", (140, 24))  // No sentence has to wrap.
-  screen.now = Moment.from_seconds(1000)
+  save("")
+  screen = Screen.before_reading(Setup {
+    counters: limit,
+    slice: 1s * plain_count.slice_seconds,
+    window: slices_per_window,
+    size: (140, 24),  // No sentence has to wrap.
+    now: Moment.from_seconds(1000),
+  })
+
   Trial { screen, model: PlainCount.new(limit, slices_per_window) }
 }
 
@@ -563,7 +483,7 @@ fn Trial.run(edit self, step: Step) -> List<screen_text.ShownRow> {
     :view_ahead(question) => @view(61, question, 1)
     :wait(seconds) => @screen.now += 1s * seconds
     :press(:down) => @screen.press(down)
-    :press(:up) => @screen.press("\x1b[A")
+    :press(:up) => @screen.press(up)
     :press(:pin) => {
       if @screen.selected_question() is some(question) { @model.toggle_pin(question) }
       @screen.press("p")
@@ -652,22 +572,23 @@ test "it does so on a long, busy run, which has every kind of trend and rank" {
 
 test "a screen of any size can be drawn" {
   size = (each(0, 1, 7, 30, 59, 76, 300), each(0, 1, 4, 19, 60))
-  var screen = Screen.new(3, views(0, "x") + views(15, "a a b c 世界"), size: size)
-  _ = screen.lines()
+  contents = views(0, "x") + views(15, "a a b c 世界")
+  var screen = Screen.new(contents, Setup { counters: 6, window: 1, size })
   screen.press(down + "prq")
   expect screen.session.has_quit()
 }
 
 test "a long question can be drawn on a screen of any width" {
   question = each("世", "x").repeat(each(1, 3, 500))
-  var screen = Screen.new(1, views(15, question), size: (each(0..12), 60))
+  var screen =
+    Screen.new(views(15, question), Setup { counters: 2, window: 1, size: (each(0..12), 60) })
   expect screen.lines().size <= 60
 }
 
 // Cut short, "1,500–3,800" could pass for an exact 1,500.
 test "a small screen marks a number that's cut off, and has no row without the footnote" {
   contents = "0 x\n" + "15 a\n".repeat(2300) + "15 b\n".repeat(1500)
-  var screen = Screen.new(1, contents), sizes_with_a_row = 0
+  var screen = Screen.new(contents, Setup { counters: 2, window: 1 }), sizes_with_a_row = 0
   for width in 1..=80 {
     for height in [3, 4, 5, 6, 7, 8, 10, 24] {
       screen.session.resize((width, height))
@@ -686,38 +607,16 @@ test "a small screen marks a number that's cut off, and has no row without the f
 }
 
 test "a file isn't called empty before it has been read" {
-  var screen = Screen.new(2, views(15, "a"))
+  save(views(15, "a"))
+  var screen = Screen.before_reading()
   first_frame = screen.render().text()
   expect first_frame.contains("reading 0%") and not first_frame.contains("No views yet")
 }
 
 const spike = steady_views + views(1031, "b b b")
 
-// This is `--slice 10s --window 2 --outbreak 3`.
-fn Screen.for_outbreaks(
-  contents: Str,
-  counters: Size = 10_000,
-  is_rotated: Bool = false,
-) -> Screen {
-  settings = Settings {
-    max_counters: counters,
-    slice_length: 10s,
-    slices_per_window: 2,
-    outbreak_gain: 3,
-  }
-
-  var screen = Screen.with_settings(settings, contents, (80, 24), is_rotated)
-  screen.now = Moment.from_seconds(1_800_000_000)
-  _ = screen.lines()
-  screen
-}
-
-fn Screen.outbreak_line(edit self) -> Text? {
-  @lines().first_where(line => line.starts_with("Outbreaks"))
-}
-
 test "every list counts the outbreaks, even an empty one" {
-  var screen = Screen.for_outbreaks("")
+  var screen = Screen.new("", Setup { outbreak: 3 })
   screen.press(each("", "r"))
   expect screen.outbreak_line() == "Outbreaks: 0 open, 0 new"
   append(spike)
@@ -729,33 +628,24 @@ test "every list counts the outbreaks, even an empty one" {
 }
 
 test "nothing is recorded without a doubling, after a gap, or for too small a gain" {
-  var screen = Screen.for_outbreaks(
-    each(
-      "1000 c\n".repeat(4) + steady_views + "1031 c\n".repeat(7) + "1040 a\n",
-      "1000 a\n1020 a\n" + views(1030, "b b b") + "1040 a\n",
-      steady_views + views(1031, "b b") + "1040 a\n",
-    )
+  contents = each(
+    "1000 c\n".repeat(4) + steady_views + "1031 c\n".repeat(7) + "1040 a\n",
+    "1000 a\n1020 a\n" + views(1030, "b b b") + "1040 a\n",
+    steady_views + views(1031, "b b") + "1040 a\n",
   )
+  var screen = Screen.new(contents, Setup { outbreak: 3 })
   expect screen.outbreak_line() == "Outbreaks: 0 open, 0 new"
 }
 
 test "without --outbreak there's no line, and o does nothing" {
-  var screen = Screen.of_two_slices(spike + "1040 a\n")
+  var screen = Screen.new(spike + "1040 a\n")
   before = screen.lines()
   screen.press("o")
   expect screen.lines() == before and not before.join("").lower_ascii().contains("outbreak")
 }
 
-// Opens the outbreak list, and goes back.
-fn Screen.outbreaks(edit self) -> List<Text> {
-  @press("o")
-  rows = screen_text.outbreak_rows(@lines())
-  @press("o")
-  rows
-}
-
 test "an outbreak is recorded, goes on, ends, is pinned and breaks out anew" {
-  var screen = Screen.for_outbreaks(spike)
+  var screen = Screen.new(spike, Setup { outbreak: 3 })
   screen.press("o")
   expect screen.lines().has("No outbreak recorded.")
   expect screen.outbreak_line() == "Outbreaks: 0 open, 0 new"
@@ -783,26 +673,25 @@ test "an outbreak is recorded, goes on, ends, is pinned and breaks out anew" {
 }
 
 test "a backlog gives the outbreak that following the file did" {
-  var screen = Screen.for_outbreaks(
-    spike
-      + "1040 a\n"
-      + views(1041, "b b b b")
-      + "1050 a\n"
-      + views(1051, "b b")
-      + "1060 a\n1061 b\n1070 a\n1080 a\n1090 a\n"
-  )
+  contents = spike
+    + "1040 a\n"
+    + views(1041, "b b b b")
+    + "1050 a\n"
+    + views(1051, "b b")
+    + "1060 a\n1061 b\n1070 a\n1080 a\n1090 a\n"
+  var screen = Screen.new(contents, Setup { outbreak: 3 })
   expect screen.outbreak_line() == "Outbreaks: 0 open, 1 new"
   expect screen.outbreaks() == ["b 00:17:20 0 7 over 00:18:00"]
 }
 
 test "a question that has just doubled breaks out" {
-  var screen =
-    Screen.for_outbreaks("1000 c\n".repeat(4) + steady_views + "1031 c\n".repeat(8) + "1040 a\n")
+  contents = "1000 c\n".repeat(4) + steady_views + "1031 c\n".repeat(8) + "1040 a\n"
+  var screen = Screen.new(contents, Setup { outbreak: 3 })
   expect screen.outbreaks() == ["c 00:17:20 4 8 going on"]
 }
 
 test "an outbreak isn't over while a recent slice is empty" {
-  var screen = Screen.for_outbreaks(spike + "1040 a\n1100 a\n")
+  var screen = Screen.new(spike + "1040 a\n1100 a\n", Setup { outbreak: 3 })
   expect screen.outbreaks() == ["b 00:17:20 0 3 going on"]
   append("1110 a\n")
   expect screen.outbreaks() == ["b 00:17:20 0 3 unclear"]
@@ -811,7 +700,7 @@ test "an outbreak isn't over while a recent slice is empty" {
 }
 
 test "an outbreak is followed after its question has lost its counter" {
-  var screen = Screen.for_outbreaks(spike + "1040 a\n", counters: 4)
+  var screen = Screen.new(spike + "1040 a\n", Setup { counters: 4, outbreak: 3 })
   expect screen.outbreaks() == ["b 00:17:20 0 3–4 going on"]
   append(views(1050, "c d e f g h") + "1060 a\n")
   expect screen.outbreaks() == ["b 00:17:20 0 3–5 unclear"]
@@ -825,7 +714,7 @@ test "an outbreak is followed after its question has lost its counter" {
 
 test "a rotation keeps the outbreaks only with --rotated" {
   is_rotated = each(true, false)
-  var screen = Screen.for_outbreaks(spike + "1040 a\n", is_rotated: is_rotated)
+  var screen = Screen.new(spike + "1040 a\n", Setup { is_rotated, outbreak: 3 })
   rotate("1050 a\n")
   if is_rotated {
     expect screen.outbreaks() == ["b 00:17:20 0 3 going on"]
@@ -836,7 +725,7 @@ test "a rotation keeps the outbreaks only with --rotated" {
 }
 
 test "a replaced file's outbreaks are new, though the same ones were seen before" {
-  var screen = Screen.for_outbreaks(spike + "1040 a\n")
+  var screen = Screen.new(spike + "1040 a\n", Setup { outbreak: 3 })
   _ = screen.outbreaks()
   rotate(spike + "1040 a\n")
   expect screen.outbreak_line() == "Outbreaks: 0 open, 0 new"
@@ -846,7 +735,7 @@ test "a replaced file's outbreaks are new, though the same ones were seen before
 test "the list has room for 100, and says so when some are left out" {
   var contents: Text = steady_views
   for number in 1..=101 { contents.add("1031 q{number.zero_pad(3)}\n".repeat(3)) }
-  var screen = Screen.for_outbreaks(contents + "1040 a\n")
+  var screen = Screen.new(contents + "1040 a\n", Setup { outbreak: 3 })
   expect screen.outbreak_line() == "Outbreaks: 100 open, 100 new, some left out"
   screen.press("o")
   for number in 1..=101 {
@@ -856,7 +745,7 @@ test "the list has room for 100, and says so when some are left out" {
 }
 
 test "o goes back to the list that it left, and r goes from it to the rising list" {
-  var screen = Screen.for_outbreaks(spike + views(1031, "qa qa qa qa") + "1040 a\n")
+  var screen = Screen.new(spike + views(1031, "qa qa qa qa") + "1040 a\n", Setup { outbreak: 3 })
   _ = screen.outbreaks()
   screen.press("r")
   rising = screen.lines()
@@ -869,7 +758,7 @@ test "o goes back to the list that it left, and r goes from it to the rising lis
 }
 
 test "the selection stays with its outbreak, except on the top row, and none is new on screen" {
-  var screen = Screen.for_outbreaks(spike + views(1031, "qa qa qa") + "1040 a\n")
+  var screen = Screen.new(spike + views(1031, "qa qa qa") + "1040 a\n", Setup { outbreak: 3 })
   (keys, expected) = each(("o", "b 00:17:50"), ("o" + down, "qa 00:17:20"))
   screen.press(keys)
   append("1050 a\n1060 a\n" + views(1061, "b b b b b b qa qa qa qa qa qa") + "1070 a\n")
@@ -880,15 +769,16 @@ test "the selection stays with its outbreak, except on the top row, and none is 
 }
 
 test "an outbreak's times have their dates once they're a day old" {
-  var screen = Screen.for_outbreaks(spike + "1040 a\n1050 a\n1060 a\n{86_400 + 1039} a\n")
+  contents = spike + "1040 a\n1050 a\n1060 a\n{86_400 + 1039} a\n"
+  var screen = Screen.new(contents, Setup { outbreak: 3 })
   expect screen.outbreaks() == ["b 00:17:20 0 3 over 00:17:40"]
   append("{86_400 + 1060} a\n")
   expect screen.outbreaks() == ["b 1970-01-01 00:17:20 0 3 over 1970-01-01 00:17:40"]
 }
 
 test "the panel gives the selected outbreak's bar, and its times with their dates" {
-  var screen =
-    Screen.for_outbreaks("1000 c\n".repeat(4) + spike + "1031 c\n".repeat(1200) + "1040 a\n")
+  contents = "1000 c\n".repeat(4) + spike + "1031 c\n".repeat(1200) + "1040 a\n"
+  var screen = Screen.new(contents, Setup { outbreak: 3 })
   screen.press("o")
   expect screen_text.panel(screen.lines()) == [
     "b",
@@ -911,8 +801,8 @@ test "the panel gives the selected outbreak's bar, and its times with their date
 
 test "the outbreak panel shows a long question whole, and no question can send codes" {
   question = "<\x1b[2J{"x".repeat(290)}>"
-  var screen =
-    Screen.for_outbreaks(steady_views + views(1031, "{question} ".repeat(3)) + "1040 a\n")
+  contents = steady_views + views(1031, "{question} ".repeat(3)) + "1040 a\n"
+  var screen = Screen.new(contents, Setup { outbreak: 3 })
   screen.press("o")
   lines = screen.lines()
   expect lines[3].starts_with("<\u{fffd}[2Jx") and lines[3].ends_with("x… 00:17:20 0 3 going on")
@@ -923,7 +813,7 @@ test "the outbreak panel shows a long question whole, and no question can send c
 }
 
 test "the outbreak list can be drawn on a screen of any size" {
-  var screen = Screen.for_outbreaks(spike + views(1031, "世界 世界 世界") + "1040 a\n")
+  var screen = Screen.new(spike + views(1031, "世界 世界 世界") + "1040 a\n", Setup { outbreak: 3 })
   screen.session.resize((each(0, 1, 7, 30, 59, 300), each(0, 1, 4, 19, 60)))
   screen.press("o" + down + "pq")
   expect screen.session.has_quit()
@@ -937,15 +827,14 @@ type OutbreakStep = view(Jump, Question, FewViews) | next_slice | pin | pin_outb
 type OutbreakTrial { screen: Screen, model: PlainOutbreaks, latest: Int = 1000 }
 
 fn OutbreakTrial.new(slices_per_window: SlicesPerWindow, min_gain: FewViews) -> OutbreakTrial {
-  settings = Settings {
-    max_counters: 6000,
-    slice_length: 10s,
-    slices_per_window,
-    outbreak_gain: min_gain,
-  }
+  save("")
+  screen = Screen.before_reading(Setup {
+    counters: 6000,
+    window: slices_per_window,
+    outbreak: min_gain,
+    size: (80, 120),
+  })
 
-  var screen = Screen.with_settings(settings, "", (80, 120))
-  screen.now = Moment.from_seconds(1_800_000_000)
   var trial = OutbreakTrial { screen, model: PlainOutbreaks.new(slices_per_window, min_gain) }
   for _ in 1..2 * slices_per_window { trial.view(10, 0, 1) }
   trial
@@ -1023,38 +912,12 @@ test "they are when questions stay popular" {
   expect trial.model.pushed_out > trial.model.pushed_out_open > 0 and trial.model.not_recorded > 0
 }
 
-// This is `--slice 10s --window 2`, once the whole file has been read.
-fn Screen.in_notation(
-  notation: Notation,
-  contents: Str,
-  counters: Size = 10_000,
-  outbreak_gain: MinGain? = none,
-) -> Screen {
-  settings = Settings {
-    max_counters: counters,
-    slice_length: 10s,
-    slices_per_window: 2,
-    outbreak_gain,
-  }
-
-  var screen = Screen.with_settings(settings, contents, (80, 24), notation: notation)
-  screen.now = Moment.from_seconds(2000)
-  screen.catch_up()
-  screen
-}
-
-fn Screen.catch_up(edit self) {
-  while @lines()[0].contains("reading") {}
-}
-
-fn burst(second: Int, question: Str, count: Size) -> Text { "{second} {question}\n".repeat(count) }
-
 fn three_bursts() -> Text {
   steady_views + burst(1031, "b", 12_000) + burst(1032, "c", 1500) + burst(1033, "d", 999)
 }
 
 test "--short writes both lists' counts briefly, and the panel's in full" {
-  var screen = Screen.in_notation(:short, three_bursts())
+  var screen = Screen.new(three_bursts(), Setup { notation: :short })
   rising: List<Text> = ["1 b 12k 0 ▲ +12k", "2 c 1.5k 0 ▲ +1.5k", "3 d 999 0 ▲ +999"]
   expect screen.rows() == rising + ["4 a 2 2 not rising"]
   expect screen_text.panel(screen.lines()).has("Rising: at least 12,000 now, at most 0 before.")
@@ -1063,7 +926,7 @@ test "--short writes both lists' counts briefly, and the panel's in full" {
 }
 
 test "a pinned row keeps its full numbers, as all do without --short" {
-  var screen = Screen.in_notation(:short, three_bursts())
+  var screen = Screen.new(three_bursts(), Setup { notation: :short })
   before = screen.rows()
   screen.press("p")
   screen.catch_up()
@@ -1072,16 +935,14 @@ test "a pinned row keeps its full numbers, as all do without --short" {
   screen.catch_up()
   expect screen.rows() == before
 
-  var full = Screen.in_notation(:full, three_bursts())
+  var full = Screen.new(three_bursts())
   expect full.rows()[..2] == ["1 b 12,000 0 ▲ +12,000", "2 c 1,500 0 ▲ +1,500"]
 }
 
 test "--short writes millions" {
   set_time_limit(120s)
-  var screen = Screen.in_notation(
-    :short,
-    burst(1000, "b", 200_000) + steady_views + burst(1031, "b", 1_200_000),
-  )
+  contents = burst(1000, "b", 200_000) + steady_views + burst(1031, "b", 1_200_000)
+  var screen = Screen.new(contents, Setup { notation: :short })
   expect screen.rows()[0] == "1 b 1.2M 200k ▲ +1M"
 }
 
@@ -1092,7 +953,7 @@ fn crowded_views(leader: Str) -> Text {
 }
 
 test "--short writes ranges, and the most for a question with no counter" {
-  var screen = Screen.in_notation(:short, crowded_views("b"), counters: 4)
+  var screen = Screen.new(crowded_views("b"), Setup { counters: 4, notation: :short })
   expect screen.rows() == ["1 b 30k–32k 0 ▲ +30k", "2 a 2k–4k 1k ▲ +1k"]
   expect screen.lines().has("A question with no counter had at most 2k recent views.")
 }
@@ -1100,24 +961,24 @@ test "--short writes ranges, and the most for a question with no counter" {
 test "--short rounds each number the way that keeps it true" {
   contents =
     crowded_views("b") + burst(1000, "a", 61) + burst(1030, "c", 1) + burst(1030, "b", 1970)
-  var full = Screen.in_notation(:full, contents, counters: 4)
+  var full = Screen.new(contents, Setup { counters: 4 })
   expect full.rows() == ["1+ a 2,000–34,001 1,061 ▲ +939", "1+ b 1,970–33,971 0 ▲ +1,970"]
   expect screen_text.unlisted_ceiling(full.lines()) == 32_001
 
-  var screen = Screen.in_notation(:short, contents, counters: 4)
+  var screen = Screen.new(contents, Setup { counters: 4, notation: :short })
   expect screen.rows() == ["1+ a 2k–35k 1,061 ▲ +939", "1+ b 1.9k–34k 0 ▲ +1.9k"]
   expect screen.lines().has("A question with no counter had at most 33k recent views.")
 }
 
 test "--short leaves the heading and the skipped lines in full" {
-  var screen = Screen.in_notation(:short, steady_views + "oops\n".repeat(2000))
+  var screen = Screen.new(steady_views + "oops\n".repeat(2000), Setup { notation: :short })
   expect screen.lines()[0].ends_with(" 4 of 10,000 counters")
   expect screen.notes() == ["Lines skipped: 2,000 not TIME QUESTION"]
 }
 
 // How many cells the top row gives to a title of x's, and to its bar.
 fn room_in_top_row(notation: Notation) -> (Int, Int) {
-  var screen = Screen.in_notation(notation, crowded_views("x".repeat(70)), counters: 4)
+  var screen = Screen.new(crowded_views("x".repeat(70)), Setup { counters: 4, notation })
   row = screen.render().text().lines()[3]
   (row.count("x"), row.count("━") + row.count("┄"))
 }
@@ -1131,7 +992,7 @@ test "--short writes an outbreak briefly, even once it's pinned, and its bar in 
   (before, peak, cells, bar) =
     each((2000, 25_000, "2k 25k", "4,000"), (2049, 25_999, "2,049 25,999", "4,098"))
   contents = burst(1000, "b", before) + steady_views + burst(1031, "b", peak) + "1040 a\n"
-  var screen = Screen.in_notation(:short, contents, outbreak_gain: 1000)
+  var screen = Screen.new(contents, Setup { outbreak: 1000, notation: :short })
   screen.press("o")
   row = "b 00:17:20 {cells} going on"
   expect screen_text.outbreak_rows(screen.lines()) == [row]
@@ -1149,15 +1010,10 @@ type TwinStep = view(Question, BigBurst) | next_slice | press(Key) | press_o
 type Twins { full: Screen, short: Screen, latest: Int = 1030 }
 
 fn Twins.new(limit: Limit) -> Twins {
-  tall = (80, 120)  // Every row fits.
-  var full = Screen.in_notation(:full, steady_views, limit, outbreak_gain: 500)
-
-  // Saving the file again would replace it.
-  feed = Feed.open(path, full.app.feed.tally.board.settings)
-  var short = Screen { app: App.new(feed, :short), session: ui.Session.new(tall), now: full.now }
-  _ = short.render()
+  setup = Setup { counters: limit, outbreak: 500, size: (80, 120) }  // Every row fits.
+  full = Screen.new(steady_views, setup)
+  var short = Screen.before_reading(Setup { ..setup, notation: :short })
   short.catch_up()
-  full.session.resize(tall)
   Twins { full, short }
 }
 
@@ -1181,7 +1037,7 @@ fn Twins.run(edit self, step: TwinStep) -> List<Text> {
       append(views(@latest, "a"))
     }
     :press(:down) => @press(down)
-    :press(:up) => @press("\x1b[A")
+    :press(:up) => @press(up)
     :press(:pin) => @press("p")
     :press(:order) => @press("r")
     :press_o => @press("o")
@@ -1240,7 +1096,7 @@ fn Screen.with_full_list(surges: [(Int, Str)]) -> Screen {
       + surges.filter(surge => surge.0 == second).map(surge => burst(second, surge.1, 500)).join("")
   })
 
-  Screen.in_notation(:full, contents, outbreak_gain: 10)
+  Screen.new(contents, Setup { outbreak: 10 })
 }
 
 fn crowd_rows(count: Size) -> List<Text> {
@@ -1273,7 +1129,7 @@ fn Screen.with_popular_question(surge: Int) -> Screen {
     }
   })
 
-  Screen.in_notation(:full, contents, outbreak_gain: 10)
+  Screen.new(contents, Setup { outbreak: 10 })
 }
 
 test "a question whose outbreak is old breaks out again, and a pin marks both rows" {
@@ -1300,8 +1156,7 @@ fn Screen.after_npm_error(notation: Notation) -> Screen {
     + "1010 a\n1020 a\n1030 a\n"
     + burst(1031, npm_error, 191_375)
     + "1040 a\n1050 a\n1060 a\n1070 a\n"
-  var screen = Screen.in_notation(notation, contents, counters: 4, outbreak_gain: 1000)
-  screen.now = Moment.from_seconds(90_000)
+  var screen = Screen.new(contents, Setup { counters: 4, outbreak: 1000, notation })
   screen.press("o")
   screen
 }
@@ -1393,7 +1248,7 @@ test "at any width, the outbreak list gives up just what its questions need" (
     },
   ]
 
-  var screen = Screen.for_outbreaks(contents)
+  var screen = Screen.new(contents, Setup { outbreak: 3 })
   screen.press("o")
   for width in 20..=90 {
     screen.session.resize((width, 40))  // The panel has to leave room for both rows.
@@ -1407,15 +1262,8 @@ fn surge_at_1060(was_down: Bool) -> Text {
   before + "1060 a\n" + burst(1060, "X", 500) + "1070 a\n1080 a\n1090 a\n1100 a\n1110 a\n1120 a\n"
 }
 
-// The line that's under the one that counts the outbreaks, if it's about a gap.
-fn Screen.gap_line(edit self) -> Text? {
-  lines = @lines()
-  under = lines[(try lines.find_where(line => line.starts_with("Outbreaks"))) + 1]
-  if under.starts_with("A gap") { under } else { none }
-}
-
 test "every list says that a gap may have hidden outbreaks, until the counts start again" {
-  var screen = Screen.in_notation(:full, surge_at_1060(was_down: true), outbreak_gain: 10)
+  var screen = Screen.new(surge_at_1060(was_down: true), Setup { outbreak: 10 })
   screen.press(each("", "p") + each("", "r", "o"))
   expect screen.outbreak_line() == "Outbreaks: 0 open, 0 new"
   expect screen.gap_line() == "A gap in the file may have hidden outbreaks, up to 00:18:10."
@@ -1426,20 +1274,21 @@ test "every list says that a gap may have hidden outbreaks, until the counts sta
 
 test "the line about a gap has the date once it's a day old" {
   (second, date) = each((1089, ""), (1090, "1970-01-01 "))
-  var screen = Screen.for_outbreaks(surge_at_1060(was_down: true) + "{86_400 + second} a\n")
+  contents = surge_at_1060(was_down: true) + "{86_400 + second} a\n"
+  var screen = Screen.new(contents, Setup { outbreak: 3 })
   expect screen.gap_line() == "A gap in the file may have hidden outbreaks, up to {date}00:18:10."
 }
 
 test "nothing is said of a gap without --outbreak, or if there was none" {
-  var without = Screen.in_notation(:full, surge_at_1060(was_down: true))
+  var without = Screen.new(surge_at_1060(was_down: true))
   expect not without.lines().join("").contains("gap")
 
-  var screen = Screen.in_notation(:full, surge_at_1060(was_down: false), outbreak_gain: 10)
+  var screen = Screen.new(surge_at_1060(was_down: false), Setup { outbreak: 10 })
   expect screen.gap_line() is none and screen.outbreaks() == ["X 00:17:50 0 500 over 00:18:10"]
 }
 
 test "a check that's made while it's too early isn't one in a gap" {
-  var screen = Screen.for_outbreaks("1001 a\n1030 a\n1040 a\n")
+  var screen = Screen.new("1001 a\n1030 a\n1040 a\n", Setup { outbreak: 3 })
   expect screen.gap_line() is none
   append("1050 a\n")
   expect screen.gap_line() == "A gap in the file may have hidden outbreaks, up to 00:17:30."
@@ -1473,7 +1322,7 @@ test "the list has the outbreaks that a log with no outage would give, or says t
 test "--short leaves a count in full unless it's shorter written briefly" {
   contents =
     steady_views + burst(1031, "b", 270_060) + burst(1031, "c", 12_000) + burst(1031, "d", 1250)
-  var screen = Screen.in_notation(:short, contents)
+  var screen = Screen.new(contents, Setup { notation: :short })
   expect screen.rows()[..3] == ["1 b 270,060 0 ▲ +270k", "2 c 12k 0 ▲ +12k", "3 d 1,250 0 ▲ +1.2k"]
 }
 
