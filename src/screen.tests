@@ -138,3 +138,15 @@ pub fn burst(second: Int, question: Str, count: Size) -> Text {
 
 // With the usual setup, this has one view in each slice of both windows.
 pub const steady_views = "1000 a\n1010 a\n1020 a\n1030 a\n"
+
+pub const npm_error = "npm ERR! 404 left-pad not found"
+pub const npm_setup = Setup { counters: 4, outbreak: 1000 }
+
+// With `npm_setup`, this has an outbreak that's over, whose counts four counters can't make exact.
+pub fn npm_views() -> Text {
+  "1000 a\n"
+    + burst(1000, npm_error, 22_504)
+    + "1010 a\n1020 a\n1030 a\n"
+    + burst(1031, npm_error, 191_375)
+    + "1040 a\n1050 a\n1060 a\n1070 a\n"
+}
