@@ -4,3 +4,4 @@ pub type Question = Int where 0 <= it < 6
 pub type BigBurst = Int where 1 <= it <= 3000
 pub type Limit = Size where 6 <= it <= 24
 pub type Key = down | up | pin | order
+pub type SlicesPerWindow = Size where 1 <= it <= 3
