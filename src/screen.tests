@@ -150,3 +150,6 @@ pub fn npm_views() -> Text {
     + burst(1031, npm_error, 191_375)
     + "1040 a\n1050 a\n1060 a\n1070 a\n"
 }
+
+// With a gain of 3, b breaks out at the next check.
+pub const spike = steady_views + views(1031, "b b b")

@@ -1,12 +1,10 @@
 import io
 import random
 import system { FakeDisk }
-import unicode
-import ./drawn { BigBurst, Key, Limit, Question, SlicesPerWindow }
+import ./drawn { Key, Limit, Question, SlicesPerWindow }
 import ./plain_count { PlainCount }
 import ./screen {
-  Screen, Setup, append, burst, down, npm_error, npm_setup, npm_views, old_path, path, rotate, save,
-  steady_views, up, views,
+  Screen, Setup, append, burst, down, old_path, path, rotate, save, spike, steady_views, up, views,
 }
 import ./screen_text
 
@@ -304,88 +302,6 @@ test "bars share one scale, and give way to the question on a narrow screen" {
   expect not screen.render().text().contains("━")
 }
 
-test "the panel explains the selected question, if there's room for it" {
-  contents = views(0, "b b x x y y z") + views(15, "a a a a a a b x y z b b")
-  var screen = Screen.new(contents, Setup { counters: 6, window: 1 })
-  expect screen.lines().any(line => line.contains("Rising: at least 6 now, at most 2 before."))
-  expect screen.lines().any(line => line.contains("Rank 1, for certain."))
-
-  screen.press(down + down)
-  expect screen.lines().any(line => line.contains("Its two ranges overlap"))
-  expect screen.lines().any(line => line.contains("Too close to call: rank 2 at best"))
-
-  screen.session.resize((80, 12))
-  expect not screen.lines().any(line => line.contains("Too close to call"))
-}
-
-fn Screen.panel_question(edit self) -> List<Text> {
-  _ = @lines()
-  screen_text.panel_question(@render().text())
-}
-
-test "the panel shows a long question whole, and both ends of a very long one" {
-  address =
-    "/questions/tagged/python/how-do-i-fix-modulenotfounderror-after-an-upgrade-no-module-named-"
-  var screen = Screen.new(views(1000, "{address}numpy {address}yaml START{"x".repeat(60_000)}END"))
-  rows = screen.rows()
-  expect rows.size == 3 and rows.all(row => row.ends_with("… 1 ? too early"))
-
-  for module_name in ["numpy", "yaml"] {
-    expect screen.panel_question().join("") == address + module_name and screen.rows() == rows
-    screen.press(down)
-  }
-
-  lines = screen.panel_question()
-  expect lines.size == 4 and lines.join("").replace("x", "") == "START…END"
-  expect screen.rows() == rows
-}
-
-table Letter | sample: Str {
-  plain      | "x"
-  wide       | "世"
-  accented   | "e\u{301}"
-  emoji      | "👩\u{200d}💻"
-  flag       | "🇳🇴"
-  spaced     | "a b"
-}
-
-type Repeats = Int where 1 <= it <= 200
-type Runs = List<(Letter, Repeats)> where it.size <= 8  // A line over 64 KiB would be skipped.
-type ScreenWidth = Int where 76 <= it <= 120
-
-test "the panel shows all of a question that four lines can hold, and else all that they can" (
-  runs: Runs,
-  width: ScreenWidth,
-) {
-  question = "<" + runs.map(((letter, repeats)) => letter.sample.repeat(repeats)).join("|") + ">"
-  var screen = Screen.new("15 {question}\n", Setup { counters: 4, window: 1, size: (width, 24) })
-  lines = screen.panel_question()
-  expect lines.size <= 4
-
-  // A space can't be seen at the end of a line.
-  (shown, whole) = (lines.join("").replace(" ", ""), question.replace(" ", ""))
-  (start, some(end)) = shown.cut_text("…") else {
-    expect shown == whole
-    return
-  }
-
-  expect whole.starts_with(start) and whole.ends_with(end) and start.size + end.size < whole.size
-  expect lines.size == 4 and start.starts_with("<") and end.ends_with(">")
-
-  // The border and the padding take four columns. A line may lose one to a wide letter, or one at
-  // each end to a space.
-  expect tui.display_width(question) > 4 * (width - 5)
-  expect lines.all(line => tui.display_width(line) >= width - 7)
-}
-
-test "a question loses nothing until it's one letter too long for four lines" {
-  size = each(76, 77, 304, 305)
-  var screen = Screen.new(views(15, "x".repeat(size)), Setup { counters: 4, window: 1 })
-  lines = screen.panel_question()
-  expect lines.size == min(size.ceil_div(76), 4)
-  expect lines.join("").count("x") == if size == 305 { 303 } else { size }
-}
-
 // The text of the table's rows that's drawn in this color.
 fn Screen.colored_in_table(edit self, color: tui.Color) -> List<Text> {
   _ = @lines()
@@ -409,31 +325,6 @@ test "a question is red only if it has surely doubled" {
   var screen = Screen.new(contents, Setup { counters: 4, window: 1 })
   expect screen.colored_in_table(:red) == ["a", "▲ +2"]
   expect screen.colored_in_table(:green) == ["▲ +1"]
-}
-
-// The bottom row of the panel's history, as runs of text, each with whether it's dim.
-fn Screen.history_base(edit self) -> List<(Text, Bool)> {
-  border = @lines().find_where(line => line.starts_with("╰")) else panic("there's no panel")
-  @render()
-    .runs()[border - 1]
-    .filter(run => run.text.contains("█"))
-    .map(run => (run.text.trim(), run.style.dim))
-}
-
-test "the panel draws the selected question's slices, and dims the earlier ones" {
-  contents = views(0, "a") + views(10, "b") + views(20, "a b") + views(30, "a")
-  var screen = Screen.new(contents, Setup { counters: 8, size: (96, 24) })
-  slice = "█".repeat(8)
-  expect screen.history_base() == [(slice, true), (slice.repeat(2), false)]
-
-  screen.press(down)
-  expect screen.history_base() == [(slice, true), (slice, false)]
-}
-
-test "a history that doesn't fit leaves out its oldest slices" {
-  contents = views(0, "a") + views(38, "a") + views(39, "a")
-  var screen = Screen.new(contents, Setup { counters: 80, slice: 1s, window: 20, size: (96, 24) })
-  expect screen.history_base() == [("██", false)]
 }
 
 test "a narrow screen leaves out the earlier count" {
@@ -607,8 +498,6 @@ test "a file isn't called empty before it has been read" {
   expect first_frame.contains("reading 0%") and not first_frame.contains("No views yet")
 }
 
-const spike = steady_views + views(1031, "b b b")
-
 test "every list counts the outbreaks, even an empty one" {
   var screen = Screen.new("", Setup { outbreak: 3 })
   screen.press(each("", "r"))
@@ -762,57 +651,6 @@ test "the selection stays with its outbreak, except on the top row, and none is 
   expect screen.outbreak_line() == "Outbreaks: 2 open, 0 new"
 }
 
-test "an outbreak's times have their dates once they're a day old" {
-  contents = spike + "1040 a\n1050 a\n1060 a\n{86_400 + 1039} a\n"
-  var screen = Screen.new(contents, Setup { outbreak: 3 })
-  expect screen.outbreaks() == ["b 00:17:20 0 3 over 00:17:40"]
-  append("{86_400 + 1060} a\n")
-  expect screen.outbreaks() == ["b 1970-01-01 00:17:20 0 3 over 1970-01-01 00:17:40"]
-}
-
-test "the panel gives the selected outbreak's bar, and its times with their dates" {
-  contents = "1000 c\n".repeat(4) + spike + "1031 c\n".repeat(1200) + "1040 a\n"
-  var screen = Screen.new(contents, Setup { outbreak: 3 })
-  screen.press("o")
-  expect screen_text.panel(screen.lines()) == [
-    "b",
-    "Began 1970-01-01 00:17:20 UTC. Its bar is 3 recent views.",
-    "Going on: it surely reached its bar at the last check.",
-  ]
-
-  screen.press(down)
-  append("1060 a\n1070 a\n")
-  expect screen_text.panel(screen.lines()) == [
-    "c",
-    "Began 1970-01-01 00:17:20 UTC. Its bar is 8 recent views.",
-    "Unclear: the last check couldn't tell whether it reached its bar.",
-  ]
-
-  append("1080 a\n")
-  expect screen_text.panel(screen.lines()).last()
-    == "Over 1970-01-01 00:18:00 UTC, when it was surely below its bar."
-}
-
-test "the outbreak panel shows a long question whole, and no question can send codes" {
-  question = "<\x1b[2J{"x".repeat(290)}>"
-  contents = steady_views + views(1031, "{question} ".repeat(3)) + "1040 a\n"
-  var screen = Screen.new(contents, Setup { outbreak: 3 })
-  screen.press("o")
-  lines = screen.lines()
-  expect lines[3].starts_with("<\u{fffd}[2Jx") and lines[3].ends_with("x… 00:17:20 0 3 going on")
-  expect lines.join("")
-    .replace(" ", "")
-    .replace("│", "")
-    .contains(question.replace("\x1b", "\u{fffd}"))
-}
-
-test "the outbreak list can be drawn on a screen of any size" {
-  var screen = Screen.new(spike + views(1031, "世界 世界 世界") + "1040 a\n", Setup { outbreak: 3 })
-  screen.session.resize((each(0, 1, 7, 30, 59, 300), each(0, 1, 4, 19, 60)))
-  screen.press("o" + down + "pq")
-  expect screen.session.has_quit()
-}
-
 // A view of `a` in each slice from 1000 to 1110, each followed by the others of its second.
 fn twelve_slices(others_at: fn(Int) -> Text) -> Text {
   var contents = ""
@@ -879,102 +717,6 @@ test "it doesn't before its outbreak is old" {
   var screen = Screen.with_popular_question(surge: 1050)
   expect screen.outbreak_line() == "Outbreaks: 1 open, 1 new"
   expect screen.outbreaks() == ["b 00:17:20 0 520 going on"]
-}
-
-test "after a day, State gives up its time for the question, and then Began goes" {
-  set_time_limit(120s)
-  var screen = Screen.new(npm_views(), npm_setup)
-  screen.press("o")
-  counts = "22,504–22,505 191,375–191,376"
-  expect screen.lines()[3] == "npm ERR! 404 left-pad n… 00:17:20 {counts} over 00:17:40"
-
-  append("90000 a\n")
-  for (width, header, row) in [
-    (80, "Question Began", "npm ERR! 404 left-pa… 1970-01-01 00:17:20 {counts} over"),
-    (60, "Question", "npm ERR! 404 left-pa… {counts} over"),
-    (120, "Question Began", "{npm_error} 1970-01-01 00:17:20 {counts} over 1970-01-01 00:17:40"),
-  ] {
-    screen.session.resize((width, 24))
-    lines = screen.lines()
-    expect lines[2] == "{header} Before Peak State" and lines[3] == row
-    panel = screen_text.panel(lines).join(" ")
-    expect panel.contains("Began 1970-01-01 00:17:20 UTC")
-    expect panel.contains("Over 1970-01-01 00:17:40 UTC")
-  }
-}
-
-type TitleRepeats = Int where 1 <= it <= 30
-
-// The cells of a row of the outbreak list, when there's room for them all.
-data OutbreakCells { question: Text, began: Text, before: Text = "0", peak: Text, state: Text }
-
-// The cells after the question.
-fn OutbreakCells.others(self, width: Int, has_time: Bool, has_began: Bool) -> List<Text> {
-  var cells = List<Text>()
-  if has_began { cells.push(@began) }
-  if width >= 60 { cells.push(@before) }
-  cells + [@peak, if @state.starts_with("over") and not has_time { "over" } else { @state }]
-}
-
-// The rows in the first of the three layouts that cuts no question to under 20 columns, or else in
-// the last.
-fn rows_that_fit(rows: [OutbreakCells], width: Int) -> List<Text> {
-  header = OutbreakCells {
-    question: "",
-    began: "Began",
-    before: "Before",
-    peak: "Peak",
-    state: "State",
-  }
-
-  var shown = List<Text>()
-  for (has_time, has_began) in [(true, true), (false, true), (false, false)] {
-    others = rows.map(row => row.others(width, has_time, has_began))
-    var room = width - 3  // The pin takes two columns, and the scroll bar one.
-    for at, title in header.others(width, has_time, has_began) {
-      room -= 1 + max(title.size, others.map(cells => cells[at].char_count()).max() else 0)
-    }
-
-    starts = rows.map(row => unicode.truncate(row.question, room))
-    shown = List.filled_by(rows.size, at => "{starts[at]} {others[at].join(" ")}")
-    cuts = starts.filter(start => not rows.any(row => row.question == start))
-    if cuts.all(cut => tui.display_width(cut.trim_suffix("…")) >= 20) { break }
-  }
-
-  shown
-}
-
-test "at any width, the outbreak list gives up just what its questions need" (
-  open_title: (Letter, TitleRepeats),
-  over_title: (Letter, TitleRepeats),
-  peak: BigBurst,
-  is_day_later: Bool,
-) {
-  set_time_limit(120s)
-  open = "1" + open_title.0.sample.repeat(open_title.1)
-  over = over_title.0.sample.repeat(over_title.1) + "2"
-  contents = steady_views
-    + burst(1031, over, peak + 2)
-    + "1040 a\n1050 a\n1060 a\n"
-    + burst(1061, open, 3)
-    + if is_day_later { "90000 a\n" } else { "1070 a\n" }
-  date = if is_day_later { "1970-01-01 " } else { "" }
-  rows = [
-    OutbreakCells { question: open, began: "{date}00:17:50", peak: "3", state: "going on" },
-    OutbreakCells {
-      question: over,
-      began: "{date}00:17:20",
-      peak: (peak + 2).with_commas(),
-      state: "over {date}00:17:40",
-    },
-  ]
-
-  var screen = Screen.new(contents, Setup { outbreak: 3 })
-  screen.press("o")
-  for width in 20..=90 {
-    screen.session.resize((width, 40))  // The panel has to leave room for both rows.
-    expect screen.lines()[3..5] == rows_that_fit(rows, width)
-  }
 }
 
 // X has 500 views at 1060. If logging was down, there are none at all at 1040 and 1050.
