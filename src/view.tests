@@ -1,11 +1,7 @@
-import io
-import random
+// The board itself: its rows, heading and footnotes, its keys, and screens of other sizes.
 import system { FakeDisk }
-import ./drawn { Key, Limit, Question, SlicesPerWindow }
-import ./plain_count { PlainCount }
-import ./screen {
-  Screen, Setup, append, burst, down, old_path, path, rotate, save, steady_views, up, views,
-}
+import ./drawn { Question, SlicesPerWindow }
+import ./screen { Screen, Setup, append, down, save, views }
 import ./screen_text
 
 with Fs, Disk, FileInfo, FileControl = FakeDisk.new()
@@ -24,6 +20,13 @@ test "rows show ranges, ranks and trends" {
     "3+ d 1–3 0 ▲ +1",
   ]
   expect lines.has("A question with no counter had at most 2 recent views.")
+}
+
+test "a file isn't called empty before it has been read" {
+  save(views(15, "a"))
+  var screen = Screen.before_reading()
+  first_frame = screen.render().text()
+  expect first_frame.contains("reading 0%") and not first_frame.contains("No views yet")
 }
 
 test "an empty file says what a line should be, and the first view has no trend yet" {
@@ -69,18 +72,6 @@ test "an empty slice in the recent window isn't a gap" {
   expect screen.rows() == ["◆ 1 a 3 2 ▲ +1"]
 }
 
-test "the selection stays with its question, except on the top row" {
-  var screen = Screen.new(views(15, "one one one two two six"), Setup { counters: 8, window: 1 })
-  append(views(15, "two two"))
-  _ = screen.lines()
-  expect screen.selection().contains("two")
-
-  screen.press(down)
-  append(views(15, "six six six"))
-  _ = screen.lines()
-  expect screen.selection().contains("one")
-}
-
 test "the screen admits to old views, skipped lines, a new file and a failed read" {
   var screen =
     Screen.new("15 a\noops\n", Setup { counters: 8, window: 1, now: Moment.from_seconds(200) })
@@ -95,64 +86,6 @@ test "the screen admits to old views, skipped lines, a new file and a failed rea
   expect screen.lines().any(line => line.starts_with("Can't read the file"))
   Fs.denied = []
   expect screen.lines().has("1 b 1 ? too early")
-}
-
-test "a rotated log carries on, and pins are exact after its old files are gone" {
-  var screen = Screen.new(steady_views, Setup { is_rotated: true })
-  expect screen.rows() == ["1 a 2 2 not rising"]
-  rotate("")
-  io.append_lines(old_path, "1031 b\n")
-  expect screen.rows() == ["1 a 2 2 not rising", "2 b 1 0 ▲ +1"]
-  append("1032 b\n1033 b\n")
-  expect screen.rows() == ["1 b 3 0 ▲ +3", "2 a 2 2 not rising"] and screen.notes() == []
-
-  io.append_lines(old_path, "1034 b\n")
-  io.remove(old_path)
-  screen.press("p" + down + "p")
-  expect screen.rows() == ["◆ 1 b 3 0 ▲ +3", "◆ 2 a 2 2 not rising"]
-
-  rotate("1040 a\n")
-  screen.press(up + "p")
-  expect screen.rows() == ["◆ 2 a 2 2 not rising", "1 b 3 0 ▲ +3"] and screen.notes() == []
-}
-
-test "a rotation skips an unfinished line, and a file that's emptied still starts again" {
-  var screen = Screen.new(steady_views, Setup { is_rotated: true, now: Moment.from_seconds(2000) })
-  append("1031 b")
-  rotate("1032 c\n")
-  expect screen.rows() == ["1 a 2 2 not rising", "2 c 1 0 ▲ +1"]
-  expect screen.notes() == ["Lines skipped: 1 not TIME QUESTION"]
-
-  io.open_to_write(path).resize(0)
-  append("1035 d\n")
-  expect screen.notes() == ["The file was replaced at 00:33:20 UTC, so counting started again."]
-  expect screen.rows() == ["1 d 1 ? too early"]
-
-  rotate("1036 d\n")
-  expect screen.rows() == ["1 d 2 ? too early"]
-}
-
-test "an old file that's cut short starts the counts again, once a pin needs it" {
-  save(steady_views)
-  var screen = Screen.before_reading(Setup { is_rotated: true, now: Moment.from_seconds(2000) })
-  rotate("1032 a\n")
-  _ = screen.lines()
-  io.open_to_write(old_path).resize(each(0, steady_views.size - 1))
-  expect screen.rows() == ["1 a 3 2 ▲ +1"] and screen.notes() == []
-
-  screen.press("p")
-  expect screen.notes() == ["The file was replaced at 00:33:20 UTC, so counting started again."]
-  expect screen.rows() == ["◆ 1 a 1 ? too early"]
-}
-
-test "without --rotated, a rotation starts the counts again" {
-  var screen = Screen.new(steady_views, Setup { now: Moment.from_seconds(2000) })
-  rotate("1032 b\n1033 b\n")
-  expect screen.notes() == ["The file was replaced at 00:33:20 UTC, so counting started again."]
-  expect screen.rows() == ["1 b 2 ? too early"]
-
-  screen.press("r")
-  expect screen.lines().has("Too early to tell what's rising.")
 }
 
 test "the heading dates windows that are days long" {
@@ -204,6 +137,43 @@ test "every time on the screen reads back as the moment that it stands for" (
 test "a question can't send codes to the terminal" {
   var screen = Screen.new("15 a\x1b[2Jb\n", Setup { counters: 8, window: 1 })
   expect screen.lines().has("1 a\u{fffd}[2Jb 1 ? too early")
+}
+
+// The text of the table's rows that's drawn in this color.
+fn Screen.colored_in_table(edit self, color: tui.Color) -> List<Text> {
+  _ = @lines()
+  runs = @render()
+    .runs()[3..3 + @app.row_count()]
+    .flat_map(line => line.filter(run => run.style.color == color))
+  runs
+    .filter(run => not run.text.contains("━") and not run.text.is_blank())
+    .map(run => copy run.text.trim())
+}
+
+test "a rank is marked if it isn't certain" {
+  contents = views(15, "a a a a a a a a a c c c c x x y y b b b d")
+  var screen = Screen.new(contents, Setup { counters: 8, window: 1 })
+  expect screen.colored_in_table(:yellow) == ["2–3", "2–3", "3+"]
+}
+
+test "a question is red only if it has surely doubled" {
+  // Each may have had two views before.
+  contents = views(0, "x x y y z") + views(15, "a a a a b b b")
+  var screen = Screen.new(contents, Setup { counters: 4, window: 1 })
+  expect screen.colored_in_table(:red) == ["a", "▲ +2"]
+  expect screen.colored_in_table(:green) == ["▲ +1"]
+}
+
+test "the selection stays with its question, except on the top row" {
+  var screen = Screen.new(views(15, "one one one two two six"), Setup { counters: 8, window: 1 })
+  append(views(15, "two two"))
+  _ = screen.lines()
+  expect screen.selection().contains("two")
+
+  screen.press(down)
+  append(views(15, "six six six"))
+  _ = screen.lines()
+  expect screen.selection().contains("one")
 }
 
 test "p pins the selected question, which is then exact and on top, and p again unpins it" {
@@ -302,157 +272,10 @@ test "bars share one scale, and give way to the question on a narrow screen" {
   expect not screen.render().text().contains("━")
 }
 
-// The text of the table's rows that's drawn in this color.
-fn Screen.colored_in_table(edit self, color: tui.Color) -> List<Text> {
-  _ = @lines()
-  runs = @render()
-    .runs()[3..3 + @app.row_count()]
-    .flat_map(line => line.filter(run => run.style.color == color))
-  runs
-    .filter(run => not run.text.contains("━") and not run.text.is_blank())
-    .map(run => copy run.text.trim())
-}
-
-test "a rank is marked if it isn't certain" {
-  contents = views(15, "a a a a a a a a a c c c c x x y y b b b d")
-  var screen = Screen.new(contents, Setup { counters: 8, window: 1 })
-  expect screen.colored_in_table(:yellow) == ["2–3", "2–3", "3+"]
-}
-
-test "a question is red only if it has surely doubled" {
-  // Each may have had two views before.
-  contents = views(0, "x x y y z") + views(15, "a a a a b b b")
-  var screen = Screen.new(contents, Setup { counters: 4, window: 1 })
-  expect screen.colored_in_table(:red) == ["a", "▲ +2"]
-  expect screen.colored_in_table(:green) == ["▲ +1"]
-}
-
 test "a narrow screen leaves out the earlier count" {
   contents = views(0, "x") + views(15, "segfault")
   var screen = Screen.new(contents, Setup { counters: 4, window: 1, size: (40, 12) })
   expect screen.lines().has("1 segfault 1 ▲ +1")
-}
-
-type Burst = Int where 1 <= it <= 400
-type Seconds = Int where 0 <= it < 40
-
-// A view is dated so many seconds before the clock, and one that's ahead is just too far after it.
-type Step = view(Seconds, Question, Burst) | view_ahead(Question) | wait(Seconds) | press(Key)
-
-// The real screen, and a count of every view to compare it with.
-type Trial { screen: Screen, model: PlainCount, shows_all: Bool = true }
-
-fn Trial.new(limit: Limit, slices_per_window: SlicesPerWindow) -> Trial {
-  save("")
-  screen = Screen.before_reading(Setup {
-    counters: limit,
-    slice: 1s * plain_count.slice_seconds,
-    window: slices_per_window,
-    size: (140, 24),  // No sentence has to wrap.
-    now: Moment.from_seconds(1000),
-  })
-
-  Trial { screen, model: PlainCount.new(limit, slices_per_window) }
-}
-
-fn Trial.view(edit self, lead: Int, question: Question, burst: Burst) {
-  now = @screen.now.seconds()
-  append("{now + lead} q{question}\n".repeat(burst))
-  @model.add(now + lead, "q{question}", burst, now)
-}
-
-// Takes one step, checks the whole screen, and returns its rows.
-fn Trial.run(edit self, step: Step) -> List<screen_text.ShownRow> {
-  match step {
-    :view(age, question, burst) => @view(-age, question, burst)
-    :view_ahead(question) => @view(61, question, 1)
-    :wait(seconds) => @screen.now += 1s * seconds
-    :press(:down) => @screen.press(down)
-    :press(:up) => @screen.press(up)
-    :press(:pin) => {
-      if @screen.selected_question() is some(question) { @model.toggle_pin(question) }
-      @screen.press("p")
-    }
-    :press(:order) => {
-      @screen.press("r")
-      @shows_all = not @shows_all
-    }
-  }
-
-  lines = @screen.lines()
-  rows = screen_text.rows(lines)
-  if @shows_all { @model.expect_shown(lines) } else { @expect_only_rising(lines) }
-
-  if rows.is_empty() {
-    expect lines[3] == @model.empty_list_sentence()
-  } else {
-    question = @screen.selected_question()
-    selected = rows.first_where(row => row.question == question) else panic("no row is selected")
-    expect screen_text.panel(lines) == plain_count.panel_for(selected)
-  }
-
-  rows
-}
-
-// Looks at the whole list to compare with, and then goes back to the row that was selected.
-fn Trial.expect_only_rising(edit self, lines: [Text]) {
-  selected = @screen.app.selected
-  @screen.press("r")
-  whole_list = @screen.lines()
-  @screen.press("r" + down.repeat(selected))
-
-  @model.expect_shown(whole_list)
-  expected = screen_text.rows(whole_list).filter(row => row.is_pinned or row.trend.starts_with("▲"))
-  expect screen_text.rows(lines).sorted_by(row => row.question)
-    == expected.sorted_by(row => row.question)
-  expect screen_text.unlisted_ceiling(lines) == screen_text.unlisted_ceiling(whole_list)
-}
-
-test "whatever is viewed and pressed, the screen tells the truth" (
-  limit: Limit,
-  slices_per_window: SlicesPerWindow,
-  steps: List<Step>,
-) {
-  set_time_limit(120s)
-  var trial = Trial.new(limit, slices_per_window)
-  for step in steps { _ = trial.run(step) }
-}
-
-fn busy_step(edit rng: random.Rng) -> Step {
-  match rng.below(16) {
-    0 => :wait(rng.below(20))
-    1 => :view_ahead(rng.below(6))
-    2 => :view(rng.below(40), rng.below(6), 1 + rng.below(40))
-    3 => :press(:down)
-    4..=6 => :press(Key.all[rng.below(Key.all.size)])
-    else => :view(0, rng.below(6), 1 + rng.below(40))
-  }
-}
-
-// Generated lists are mostly too short to fill both windows.
-test "it does so on a long, busy run, which has every kind of trend and rank" {
-  set_time_limit(120s)
-  slices_per_window = each(1, 2, 3)
-  var trial = Trial.new(8 * slices_per_window, slices_per_window), rng = random.new(1)
-  var rows = List<screen_text.ShownRow>()
-  for step in [Step.view(0, 0, 1), :press(:pin)] { rows.append(trial.run(step)) }
-  for _ in 0..500 { rows.append(trial.run(busy_step(edit rng))) }
-
-  // Such a run seldom leaves a slice empty, so it ends with an outage.
-  if not trial.shows_all { _ = trial.run(:press(:order)) }
-  for _ in 0..2 { _ = trial.run(:wait(39)) }
-  for question in 0..6 { rows.append(trial.run(:view(0, question, 1))) }
-
-  for trend in ["▲", "not rising", "too early", "gap"] {
-    for is_pinned in [false, true] {
-      expect rows.any(row => row.trend.starts_with(trend) and row.is_pinned == is_pinned)
-    }
-  }
-
-  expect rows.any(row => row.trend == "unclear")
-  expect rows.any(row => row.rank.low == row.rank.high)
-  expect rows.any(row => row.rank.low < row.rank.high < screen_text.no_worst_rank)
-  expect rows.any(row => row.rank.high == screen_text.no_worst_rank)
 }
 
 test "a screen of any size can be drawn" {
@@ -489,11 +312,4 @@ test "a small screen marks a number that's cut off, and has no row without the f
   }
 
   expect sizes_with_a_row >= 200
-}
-
-test "a file isn't called empty before it has been read" {
-  save(views(15, "a"))
-  var screen = Screen.before_reading()
-  first_frame = screen.render().text()
-  expect first_frame.contains("reading 0%") and not first_frame.contains("No views yet")
 }
