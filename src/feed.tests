@@ -314,7 +314,7 @@ test "a rotated log gives what an unbroken one would, whenever pins change" (
   rotations.expect_unbroken()
 }
 
-test "it does so if reads fail in the middle of a rotation and a recount" {
+test "a rotated log gives what an unbroken one would, if reads fail in a rotation and a recount" {
   var rotations = Rotations.new()
   for question in 0..5 {
     for step in [
@@ -404,7 +404,7 @@ test "the same views give the same outbreaks, however they're read, rotated and 
   rotations.expect_same_outbreaks()
 }
 
-test "they do on a long run too, with too few counters and failed reads" {
+test "the same views give the same outbreaks on a long run, with few counters and failed reads" {
   var rotations = Rotations.new(outbreak_gain: 1), rng = random.new(1)
   for _ in 0..600 {
     rotations.run_hurried(match rng.below(40) {

@@ -39,7 +39,7 @@ test "the bar is the top of the earlier range, doubled or plus the gain, whichev
   expect outbreak.bar == bar
 }
 
-test "it goes on at the bar, and is over below it unless a recent slice is empty" {
+test "an outbreak goes on at the bar, and is over below it unless a recent slice is empty" {
   var outbreak = outbreak_of_b(board_of(["a", "a", "a", "b b b b"]))
   (fifth, sixth, state) = each(
     ("b", "b b", State.going_on),
@@ -52,13 +52,13 @@ test "it goes on at the bar, and is over below it unless a recent slice is empty
   expect outbreak.state == state and outbreak.peak == between(4, 4)
 }
 
-test "it's unclear while a question with no counter could reach the bar, which raises its peak" {
+test "an outbreak with no counter is unclear while it could reach the bar, which raises its peak" {
   var outbreak = outbreak_of_b(board_of(["a", "a", "a", "b b b b"]))
   outbreak.update(Check.of(board_of(["c c c c c d", "a"], counters_per_slice: 1)))
   expect outbreak.state == :unclear and outbreak.peak == between(4, 5)
 }
 
-test "one that's over never changes" {
+test "an outbreak that's over never changes" {
   var outbreak = outbreak_of_b(board_of(["a", "a", "a", "b b b"]))
   outbreak.update(Check.of(board_of(["", "", "", "", "a", "a"])))
   over = copy outbreak

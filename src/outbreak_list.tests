@@ -65,7 +65,7 @@ test "a question doesn't break out at the check that ends its young outbreak, bu
   expect site.listed() == [("a", 80, true), ("a", 60, false)]
 }
 
-test "it can at the check that ends an old one" {
+test "a question can break out at the check that ends its old outbreak" {
   var site = Site.new(slices_per_window: 2)
   site.add_slices(["a ".repeat(10), "", "", "a ".repeat(20), ""])
   site.second += 10

@@ -16,7 +16,7 @@ test "a round count is written the same whichever way it's rounded" {
   expect rounded_down(count) == text and rounded_up(count) == text
 }
 
-test "any other goes down or up, even into the next unit" {
+test "a count that isn't round goes down or up, even into the next unit" {
   (count, below, above) = each(
     (1001, "1k", "1.1k"),
     (1999, "1.9k", "2k"),

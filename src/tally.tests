@@ -42,7 +42,7 @@ test "the windows are checked just before a view moves them, however far" {
   expect tally_of(spike + [line]).peaks() == []
 }
 
-test "no other line makes a check" {
+test "a line that doesn't move the windows makes no check" {
   expect tally_of(spike + [each("139 b", "5 b", "1061 b", "140")], outbreak_gain: 3).peaks() == []
 }
 

@@ -64,7 +64,7 @@ test "whatever is viewed and pinned, the outbreaks are those of a plain count" (
   trial.run(:look)
 }
 
-test "they are on a long run too, in which the list overflows" {
+test "the outbreaks are those of a plain count on a long run, in which the list overflows" {
   set_time_limit(120s)
   var trial = OutbreakTrial.new(each(1, 2, 3), 3), rng = random.new(1)
   for _ in 0..60 {
@@ -83,7 +83,7 @@ test "they are on a long run too, in which the list overflows" {
 }
 
 // An outbreak only gets old if its question keeps its views, which random ones seldom do.
-test "they are when questions stay popular" {
+test "the outbreaks are those of a plain count when questions stay popular" {
   set_time_limit(120s)
   var trial = OutbreakTrial.new(each(1, 2, 3), 3), rng = random.new(1), regulars = 0
   var had_question_open_twice = false

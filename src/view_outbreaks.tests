@@ -173,7 +173,7 @@ test "a question whose outbreak is old breaks out again, and a pin marks both ro
   expect screen.outbreaks() == rows.map(row => "◆ {row}")
 }
 
-test "it doesn't before its outbreak is old" {
+test "a question doesn't break out again before its outbreak is old" {
   var screen = Screen.new(popular_question_views(surge: 1050), Setup { outbreak: 10 })
   expect screen.outbreak_line() == "Outbreaks: 1 open, 1 new"
   expect screen.outbreaks() == ["b 00:17:20 0 520 going on"]

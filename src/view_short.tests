@@ -171,7 +171,7 @@ test "whatever is viewed and pressed, --short changes only how counts are writte
   for step in steps { _ = twins.run(step) }
 }
 
-test "it does so on a long run, which has big counts in every list" {
+test "--short changes only how counts are written on a long run, with big counts in every list" {
   set_time_limit(120s)
   var twins = Twins.new(12), rng = random.new(1), lines = List<Text>()
   for _ in 0..300 {

@@ -105,7 +105,7 @@ fn busy_step(edit rng: random.Rng) -> Step {
 }
 
 // Generated lists are mostly too short to fill both windows.
-test "it does so on a long, busy run, which has every kind of trend and rank" {
+test "the screen tells the truth on a long, busy run, which has every kind of trend and rank" {
   set_time_limit(120s)
   slices_per_window = each(1, 2, 3)
   var trial = Trial.new(8 * slices_per_window, slices_per_window), rng = random.new(1)

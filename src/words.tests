@@ -27,14 +27,14 @@ test "an exact count of any size is written short just where that's shorter" {
   }
 }
 
-test "so is a range" (one: Count, other: Count) {
+test "a range of any size is written short just where that's shorter" (one: Count, other: Count) {
   expect_no_longer(Range {
     low: min(one.number(), other.number()),
     high: max(one.number(), other.number()),
   })
 }
 
-test "so is a count that's too big for the model" {
+test "a count that's too big for the model is written in billions" {
   (count, text) = each((1_000_000_000_000, "1,000B"), (1_000_000_000_001, "1,000B–1,001B"))
   expect range(Range { low: count, high: count }, :short) == text
 }
