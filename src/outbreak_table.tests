@@ -2,9 +2,11 @@ import system { FakeDisk }
 import extra/tui
 import ./drawn { BigBurst, Letter, Question }
 import ./screen {
-  Screen, Setup, append, burst, down, npm_error, npm_setup, npm_views, spike, steady_views, views,
+  Screen, Setup, append, burst, down, end_key, npm_error, npm_setup, npm_views, spike, steady_views,
+  views,
 }
 import ./screen_text
+import ./words { Notation }
 
 with Fs, Disk, FileInfo, FileControl = FakeDisk.new()
 
@@ -43,6 +45,41 @@ test "after a day, State gives up its time for the question, and then Began goes
     expect panel.contains("Began 1970-01-01 00:17:20 UTC")
     expect panel.contains("Over 1970-01-01 00:17:40 UTC")
   }
+}
+
+test "the room that --short saves can bring back the Began column, or State's time" {
+  set_time_limit(120s)
+  (notation, at_70, at_90) = each(
+    (Notation.full, "Question Before Peak State", "over"),
+    (Notation.short, "Question Began Before Peak State", "over 1970-01-01 00:17:40"),
+  )
+  var screen =
+    Screen.new(npm_views() + "90000 a\n", Setup { ..npm_setup, notation, size: (70, 24) })
+  screen.press("o")
+  expect screen.lines()[2] == at_70
+  if notation is :short {
+    expect screen.lines()[3].ends_with(" 1970-01-01 00:17:20 22k–23k 191k–192k over")
+  }
+
+  screen.session.resize((90, 24))
+  expect screen.lines()[3].ends_with(" {at_90}")
+}
+
+test "a long question takes State's time from every row, even while it's out of sight" {
+  (last, state) =
+    each(("z", "over 1970-01-01 00:17:40"), ("zzzzzzzzzzzzzzzzzzzzzzzzzzzzzz", "over"))
+  var contents: Text = steady_views
+  for number in 1..=30 { contents.add(burst(1031, "q{number.zero_pad(2)}", 10)) }
+  contents.add(burst(1031, last, 10) + "1040 a\n1050 a\n1060 a\n90000 a\n")
+  var screen = Screen.new(contents, Setup { outbreak: 10 })
+  screen.press("o")
+  lines = screen.lines()
+  expect not lines.any(line => line.starts_with("z"))
+  without_scroll_bar = lines[3].trim_suffix("┃").trim_end()
+  expect without_scroll_bar == "q01 1970-01-01 00:17:20 0 10 {state}"
+
+  screen.press(end_key)
+  expect screen.selection().contains("z")
 }
 
 type TitleRepeats = Int where 1 <= it <= 30

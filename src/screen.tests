@@ -13,6 +13,7 @@ pub const path: Path = "views.log"
 pub const old_path: Path = "views.log.1"
 pub const down = "\x1b[B"
 pub const up = "\x1b[A"
+pub const end_key = "\x1b[F"
 
 // The program's options, its terminal and its clock. Unless a test says otherwise, each window is
 // two slices of ten seconds, every question has a counter, and no view is in the future.

@@ -1,6 +1,8 @@
 // What the screen says of outbreaks: when they begin and end, the keys, a full list, and gaps.
 import system { FakeDisk }
-import ./screen { Screen, Setup, append, burst, down, rotate, spike, steady_views, up, views }
+import ./screen {
+  Screen, Setup, append, burst, down, end_key, rotate, spike, steady_views, up, views,
+}
 import ./screen_text
 
 with Fs, Disk, FileInfo, FileControl = FakeDisk.new()
@@ -222,6 +224,19 @@ test "a full list has no room while none of its outbreaks is over or old" {
   expect screen.outbreaks() == crowd_rows(100)
 }
 
+test "if the last outbreak is selected and pushed out, the selection goes to the new last row" {
+  crowd = numbered(100).map(question => burst(1031, question, 10)).join("")
+  var screen = Screen.new(steady_views + crowd + "1040 a\n1050 a\n1060 a\n", Setup { outbreak: 10 })
+  screen.press("o" + end_key)
+  expect screen.selected_question() == "q100"
+
+  append(burst(1061, "X", 10) + "1070 a\n")
+  expect screen.outbreak_line() == "Outbreaks: 1 open, 0 new, some left out"
+  expect screen.selected_question() == "q099"
+  screen.press(down)
+  expect screen.selected_question() == "q099"
+}
+
 // X has 500 views at 1060. If logging was down, there are none at all at 1040 and 1050.
 fn surge_at_1060(was_down: Bool) -> Text {
   before: Text = if was_down { steady_views } else { steady_views + "1040 a\n1050 a\n" }
@@ -258,4 +273,17 @@ test "a check that's made while it's too early isn't one in a gap" {
   expect screen.gap_line() is none
   append("1050 a\n")
   expect screen.gap_line() == "A gap in the file may have hidden outbreaks, up to 00:17:30."
+}
+
+test "the line about a gap waits for a check, and stays when a late view fills the gap" {
+  var screen = Screen.new(steady_views + "1050 a\n1060 a\n", Setup { outbreak: 10 })
+  expect screen.rows() == ["1 a 2 1 gap"] and screen.gap_line() is none
+
+  line = "A gap in the file may have hidden outbreaks, up to 00:17:50."
+  append("1070 a\n")
+  expect screen.gap_line() == line
+  append("1045 a\n")
+  expect screen.rows() == ["1 a 2 2 not rising"] and screen.gap_line() == line
+  append("1080 a\n")
+  expect screen.gap_line() == line
 }

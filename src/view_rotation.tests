@@ -1,7 +1,10 @@
 // What the screen shows when another file takes the log's name.
 import io
 import system { FakeDisk }
-import ./screen { Screen, Setup, append, down, old_path, path, rotate, save, steady_views, up }
+import ./screen {
+  Screen, Setup, append, burst, down, old_path, path, rotate, save, steady_views, up,
+}
+import ./screen_text
 
 with Fs, Disk, FileInfo, FileControl = FakeDisk.new()
 
@@ -61,4 +64,18 @@ test "without --rotated, a rotation starts the counts again" {
 
   screen.press("r")
   expect screen.lines().has("Too early to tell what's rising.")
+}
+
+test "--rotated, --outbreak and --short work together, even once the old file is deleted" {
+  setup = Setup { is_rotated: true, outbreak: 1000, notation: :short }
+  var screen = Screen.new(steady_views + burst(1031, "b", 12_000), setup)
+  rotate("1040 a\n")
+  io.remove(old_path)
+  expect screen.rows()[0] == "1 b 12k 0 ▲ +12k"
+  expect screen.outbreak_line() == "Outbreaks: 1 open, 1 new"
+
+  screen.press("op")
+  expect screen_text.outbreak_rows(screen.lines()) == ["◆ b 00:17:20 0 12k going on"]
+  screen.press("o")
+  expect screen.rows()[0] == "◆ 1 b 12,000 0 ▲ +12,000" and screen.notes() == []
 }
