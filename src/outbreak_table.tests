@@ -1,6 +1,6 @@
 import system { FakeDisk }
 import extra/tui
-import ./drawn { BigBurst, Letter, Question }
+import ./drawn { BigBurst, Letter }
 import ./screen {
   Screen, Setup, append, burst, down, end_key, npm_error, npm_setup, npm_views, spike, steady_views,
   views,

@@ -1,6 +1,6 @@
 // The board itself: its rows, heading and footnotes, its keys, and screens of other sizes.
 import system { FakeDisk }
-import ./drawn { Question, SlicesPerWindow }
+import ./drawn { SlicesPerWindow }
 import ./screen { Screen, Setup, append, down, save, views }
 import ./screen_text
 

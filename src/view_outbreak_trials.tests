@@ -3,7 +3,7 @@ import random
 import system { FakeDisk }
 import ./drawn { Question, SlicesPerWindow }
 import ./plain_outbreaks { PlainOutbreaks }
-import ./screen { Screen, Setup, append, burst, down, save }
+import ./screen { Screen, Setup, append, down, save }
 import ./screen_text
 
 with Fs, Disk, FileInfo, FileControl = FakeDisk.new()

@@ -1,8 +1,6 @@
 // What the screen says of outbreaks: when they begin and end, the keys, a full list, and gaps.
 import system { FakeDisk }
-import ./screen {
-  Screen, Setup, append, burst, down, end_key, rotate, spike, steady_views, up, views,
-}
+import ./screen { Screen, Setup, append, burst, down, end_key, rotate, spike, steady_views, views }
 import ./screen_text
 
 with Fs, Disk, FileInfo, FileControl = FakeDisk.new()

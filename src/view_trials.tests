@@ -3,7 +3,7 @@ import random
 import system { FakeDisk }
 import ./drawn { Key, Limit, Question, SlicesPerWindow }
 import ./plain_count { PlainCount }
-import ./screen { Screen, Setup, append, burst, down, save, up }
+import ./screen { Screen, Setup, append, down, save, up }
 import ./screen_text
 
 with Fs, Disk, FileInfo, FileControl = FakeDisk.new()
