@@ -7,6 +7,9 @@
 // and make all the others too old. This allows for clocks that differ a little.
 const max_clock_lead = 1m
 
+// The answer that a line gets when it's first read.
+pub fn is_too_far_ahead(time: Moment, now: Moment) -> Bool { time > now + max_clock_lead }
+
 // It gives the answers for the lines from `offset` up to the next cutoff.
 data Cutoff { offset: Size, latest_allowed: Moment }
 
@@ -58,10 +61,9 @@ pub fn ClockCheck.is_ahead(edit self, offset: Size, time: Moment, now: Moment) -
 
   if offset < @checked_to { return time > @cutoffs[@cutoff_for(offset)].latest_allowed }
 
-  latest_allowed = now + max_clock_lead
-  is_ahead = time > latest_allowed
+  is_ahead = is_too_far_ahead(time, now)
   if not (@cutoffs.last() is some(last) and (time > last.latest_allowed) == is_ahead) {
-    @cutoffs.push(Cutoff { offset, latest_allowed })
+    @cutoffs.push(Cutoff { offset, latest_allowed: now + max_clock_lead })
   }
 
   @checked_to = offset + 1

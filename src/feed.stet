@@ -89,9 +89,7 @@ pub fn Feed.poll(
       if is_out_of_time and @rewind_to is none { @rewind_to = line?.offset }
       if @rewind_to is not none { return }
 
-      checks = @tally.outbreaks.check_count
-      @tally.add_line(line, now)
-      if @tally.outbreaks.check_count > checks { is_out_of_time = Clock.monotonic() >= deadline }
+      if @tally.add_line(line, now) { is_out_of_time = Clock.monotonic() >= deadline }
     })
 
     if @rewind_to is not none { return none }

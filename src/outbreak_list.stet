@@ -11,6 +11,8 @@ pub type OutbreakList {
   pub readonly has_left_out: Bool = false,
   // The time of the latest check at which a gap kept any from beginning.
   pub readonly last_gap_check: Moment? = none,
+  // How many checks there have been. The claims and tests use it to say that none is repeated or
+  // skipped.
   pub readonly check_count: Size = 0,
 }
   claim @listed.size <= 100

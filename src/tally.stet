@@ -54,9 +54,11 @@ pub fn Tally.new(settings: Settings, pins: Set<Text> = Set()) -> Tally {
   Tally { board: Board.new(settings, pins) }
 }
 
-// `line` is none if it was too long to read.
-pub fn Tally.add_line(edit self, line: Line?, now: Moment) {
+// `line` is none if it was too long to read. Returns true if it made a check for outbreaks, which
+// takes far longer than counting a view.
+pub fn Tally.add_line(edit self, line: Line?, now: Moment) -> Bool {
   claim @board.settings == old @board.settings and identical(@board.pins, old @board.pins)
+  claim result == (@outbreaks.check_count > old @outbreaks.check_count)
 
   // Every line that parses is in the reading, and no other is.
   claim if line is some(read) and page_view.parse(read.bytes) is some(view) {
@@ -75,12 +77,15 @@ pub fn Tally.add_line(edit self, line: Line?, now: Moment) {
     }
   }
 
-  some(Line { offset, bytes }) = line else return @skip_unreadable()
-  if page_view.parse(bytes) is some(view) {
+  if line is some(Line { offset, bytes }) and page_view.parse(bytes) is some(view) {
+    has_checked = @check_before(offset, view.time, now)
     @add_view(offset, view, now)
-  } else if not bytes.trim().is_empty() {
-    @skip_unreadable()
+    return has_checked
   }
+
+  is_blank = line is some(Line { bytes, .. }) and bytes.trim().is_empty()
+  if not is_blank { @skipped.unreadable += 1 }
+  false
 }
 
 // A view counts unless it's more than a minute ahead of the clock when it's first read.
@@ -101,46 +106,38 @@ spec fn moves_on(before: Reading, after: Reading, board: Board) -> Bool {
     and entry.view.slice >= board.first_slice + board.slices.size
 }
 
-fn Tally.skip_unreadable(edit self) { @skipped.unreadable += 1 }
+// Makes a check if this view is about to move the windows on, and returns whether it did. A view
+// that's read again has had its check.
+fn Tally.check_before(edit self, offset: Size, time: Moment, now: Moment) -> Bool {
+  min_gain = @board.settings.outbreak_gain else return false
+  is_due = @is_first_reading(offset)
+    and @board.is_moved_by(time)
+    and not clock_check.is_too_far_ahead(time, now)
+  if not is_due { return false }
 
+  proof recount_is_whole(self)
+  @outbreaks.check(@board, min_gain)
+  true
+}
+
+// Every view goes to the clock check, in the file's order, and a rewind doesn't reset that. So
+// `checked_to` is also the furthest that the views have ever been read.
+fn Tally.is_first_reading(self, offset: Size) -> Bool { offset >= @clock_check.checked_to }
+
+// Puts a view on the board, or counts it as skipped.
 fn Tally.add_view(edit self, offset: Size, view: PageView, now: Moment) {
   claim @board.settings == old @board.settings and identical(@board.pins, old @board.pins)
   claim @reading == (old @reading).after(entry_for(offset, view, now, @board.settings))
-  claim if @reading.is_in_step {
-    if @board.settings.outbreak_gain is not none and moves_on(old @reading, @reading, old @board) {
-      @outbreaks.follows(old @outbreaks, old @board) and (old @reading).is_on(old @board)
-    } else {
-      identical(@outbreaks, old @outbreaks)
-    }
-  }
+  claim identical(@outbreaks, old @outbreaks)
 
-  proof recount_is_whole(self)
-  is_first_reading = offset >= @clock_check.checked_to
-  is_ahead = @clock_check.is_ahead(offset, view.time, now)
-
-  // A view that's read again has had its check.
-  if @board.settings.outbreak_gain is some(min_gain)
-      and is_first_reading
-      and not is_ahead
-      and @board.is_moved_by(view.time) {
-    @outbreaks.check(@board, min_gain)
-  }
-
-  if is_ahead {
+  if @clock_check.is_ahead(offset, view.time, now) {
     @skipped.in_the_future += 1
   } else if not @board.add(view.time, view.question) {
     @skipped.too_old += 1
-  } else if not (@marks.last() is some(last) and last.slice >= @board.last_slice()) {
-    @marks.push_back(Mark {
-      slice: @board.last_slice(),
-      offset,
-      skipped: @skipped,
-      entry: proof_only(Position { at: @reading.next }),
-    })
-
+  } else if needs_mark(@marks, @board) {
     spec count = @marks.size
-    drop_old_marks(edit @marks, @board.first_slice)
-    prove if @reading.is_in_step and @marks.size < count {
+    add_mark(edit @marks, @board, offset, @skipped, proof_only(Position { at: @reading.next }))
+    prove if @reading.is_in_step and @marks.size <= count {
       are_before(@reading.entries, @marks[0].entry.at, @board.first_slice)
     }
 
@@ -149,6 +146,24 @@ fn Tally.add_view(edit self, offset: Size, view: PageView, now: Moment) {
 
   @next_offset = offset + 1
   @reading = proof_only(@reading.after(entry_for(offset, view, now, @board.settings)))
+}
+
+// Whether the board has moved on to a slice that has no mark yet.
+fn needs_mark(marks: Deque<Mark>, board: Board) -> Bool {
+  last = marks.last() else return true
+  last.slice < board.last_slice()
+}
+
+// Marks the board's last slice, and drops the marks of those that have left its windows.
+fn add_mark(
+  edit marks: Deque<Mark>,
+  board: Board,
+  offset: Size,
+  skipped: Skipped,
+  entry: ProofOnly<Position>,
+) {
+  marks.push_back(Mark { slice: board.last_slice(), offset, skipped, entry })
+  drop_old_marks(edit marks, board.first_slice)
 }
 
 fn drop_old_marks(edit marks: Deque<Mark>, first_slice: Int) {

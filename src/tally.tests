@@ -5,13 +5,13 @@ const now = Moment.from_seconds(1000)
 
 fn tally_of(lines: [Str], outbreak_gain: Int? = none) -> Tally {
   var tally = Tally.new(Settings { ..settings, outbreak_gain })
-  for offset, line in lines { tally.add_line(Line { offset, bytes: line.bytes }, now) }
+  for offset, line in lines { _ = tally.add_line(Line { offset, bytes: line.bytes }, now) }
   tally
 }
 
 test "a line that can't be counted is skipped, and the reason is kept" {
   var tally = tally_of(["1000 a", "", " \t", "nonsense", "5 a", "969 a", "1000 a"])
-  tally.add_line(none, now)
+  _ = tally.add_line(none, now)
   expect tally.skipped == Skipped { unreadable: 2, too_old: 2 }
   expect tally.board.merge(:recent).range("a") == Range { low: 2, high: 2 }
 }
@@ -50,11 +50,11 @@ test "a late view never revises a check, even if it's counted again" {
   lines = spike + ["140 a", "130 b", "110 b", "110 b"]
   var tally = tally_of(lines, outbreak_gain: 3)
   for offset in tally.rewind(Set.of(["b"]))..lines.size {
-    tally.add_line(Line { offset, bytes: lines[offset].bytes }, now)
+    _ = tally.add_line(Line { offset, bytes: lines[offset].bytes }, now)
   }
 
   expect tally.peaks() == [(140, Range { low: 3, high: 3 })]
-  tally.add_line(Line { offset: lines.size, bytes: "150 a".bytes }, now)
+  _ = tally.add_line(Line { offset: lines.size, bytes: "150 a".bytes }, now)
   expect tally.peaks() == [(140, Range { low: 4, high: 4 })]
 }
 
@@ -64,12 +64,12 @@ test "checks after a pin use its exact counts, and those before it stay as they 
   ]
   var tally = tally_of(lines, outbreak_gain: 3)
   for offset in tally.rewind(Set.of(["b"]))..lines.size {
-    tally.add_line(Line { offset, bytes: lines[offset].bytes }, now)
+    _ = tally.add_line(Line { offset, bytes: lines[offset].bytes }, now)
   }
 
   expect tally.peaks() == [(140, Range { low: 3, high: 4 })]
   for at, line in ["140 c", "140 d", "140 e", "140 b", "140 b", "150 a"] {
-    tally.add_line(Line { offset: lines.size + at, bytes: line.bytes }, now)
+    _ = tally.add_line(Line { offset: lines.size + at, bytes: line.bytes }, now)
   }
 
   expect tally.peaks() == [(140, Range { low: 5, high: 5 })]
