@@ -3,15 +3,14 @@
 // It reads in rounds. Each goes as far as the file reached when the round began, and then takes a
 // snapshot. So the screen never shows counts from the middle of a backlog.
 import ./board { Settings }
+import ./budget { Budget }
 import ./chart { Chart }
 import ./log_files { LogFiles }
 import ./summary { Range }
 import ./tally { Skipped, Tally }
 
-// This takes about as long as a frame.
+// Each of these takes about as long as a frame.
 const bytes_per_poll = 2 << 20
-
-// Every line can make a check for outbreaks, so bytes don't bound the time that those take.
 const check_time_per_poll = 20ms
 
 // The earlier window runs up to `recent_start`, and the recent one from there to `latest_view`.
@@ -24,7 +23,12 @@ pub data Snapshot {
   skipped: Skipped = Skipped {},
 }
 
-data Round { start: Size, end: Size }
+data Round {
+  start: Size,
+  end: Size,
+  // If the last poll ran out of time within a chunk, the log has been read past this line.
+  resume_at: Size? = none,
+}
 
 pub type Feed {
   pub readonly tally: Tally,
@@ -32,8 +36,8 @@ pub type Feed {
   pub readonly restarted: Moment? = none,
   log: LogFiles,
   round: Round? = none,
-  // Where the log has to go back to, because the pins have changed or checks used up a poll's time.
-  rewind_to: Size? = none,
+  // Where the next round has to begin, because the pins have changed.
+  recount_from: Size? = none,
   needs_snapshot: Bool = true,
 }
 
@@ -69,36 +73,58 @@ pub fn Feed.poll(
   if @log.is_replaced(@next_offset()) { return @restart(now) }
   @log.follow_rotation()
 
-  if @rewind_to is some(offset) {
-    @log.rewind(offset)
-    @rewind_to = none
+  round = @resume_round()
+  var budget = Budget.new(@log.offset(), max_bytes, max_check_time)
+  if @read_round(round, edit budget, now) { @end_round(now) } else { none }
+}
+
+// Where the next poll reads from.
+fn Feed.next_offset(self) -> Size { @offset_to_reread() else @log.offset() }
+
+fn Feed.offset_to_reread(self) -> Size? { @recount_from else @round?.resume_at }
+
+// Takes the log back to any lines that have to be read again, and begins a round if there's none.
+fn Feed.resume_round(edit self) -> Round {
+  if @offset_to_reread() is some(offset) { @log.rewind(offset) }
+  @recount_from = none
+  round = match @round {
+    some(begun) => Round { ..begun, resume_at: none }
+    none => Round { start: @log.offset(), end: @log.size() }
   }
 
-  round = @round else Round { start: @log.offset(), end: @log.size() }
   @round = round
-  pause_at = @log.offset() + max_bytes
-  deadline = Clock.monotonic() + max_check_time
-  var is_out_of_time = false
+  round
+}
+
+// Gives the round's lines to the tally, as far as the budget allows. Returns true if that was all.
+fn Feed.read_round(edit self, round: Round, edit budget: Budget, now: Moment) -> Bool {
   while @log.offset() < round.end {
     invariant (old @tally.reading.entries).is_prefix_of(@tally.reading.entries)
 
-    if @log.offset() >= pause_at { return none }
+    if not budget.allows_chunk_at(@log.offset()) { return false }
     @needs_snapshot = true
     has_read = @log.read_chunk(line => {
-      // The rest of the chunk is left for the next poll, from the first line that has an offset.
-      if is_out_of_time and @rewind_to is none { @rewind_to = line?.offset }
-      if @rewind_to is not none { return }
-
-      if @tally.add_line(line, now) { is_out_of_time = Clock.monotonic() >= deadline }
+      if not budget.admit(line) { return }
+      has_checked = @tally.add_line(line, now)
+      if has_checked { budget.note_check() }
     })
 
-    if @rewind_to is not none { return none }
+    if budget.first_refused is some(offset) {
+      @round = Round { ..round, resume_at: offset }
+      return false
+    }
+
     if not has_read {
       @round = none  // The file has changed under this round, and the next poll will find out how.
-      return none
+      return false
     }
   }
 
+  true
+}
+
+// Returns a snapshot if there's something new to show.
+fn Feed.end_round(edit self, now: Moment) -> Snapshot? {
   @round = none
 
   // If the recount has run out of lines, they were changed further back than the follower looks.
@@ -106,9 +132,6 @@ pub fn Feed.poll(
   @log.forget_before(@tally.recount_start())
   if replace(edit @needs_snapshot, false) { @snapshot() } else { none }
 }
-
-// Where the next poll reads from.
-fn Feed.next_offset(self) -> Size { @rewind_to else @log.offset() }
 
 // The new file may repeat or leave out views of the old one, so none of the counts can be kept.
 fn Feed.restart(edit self, now: Moment) -> Snapshot {
@@ -135,7 +158,7 @@ pub fn Feed.toggle_pin(edit self, question: Str) -> Bool {
   if pins.has(question) { _ = pins.swap_remove(question) } else { pins.add(question) }
   if pins.size > @tally.board.settings.max_pins() { return false }
 
-  @rewind_to = @tally.rewind(pins)
+  @recount_from = @tally.rewind(pins)
   @round = none
   @needs_snapshot = true
   true
