@@ -1,11 +1,30 @@
-// The state of the interface: the snapshot on show, the order of its rows, and the selection.
+// The state of the interface: the snapshot on show, which list is on screen, and the selection.
 import ./chart { Row }
 import ./feed { Feed, Snapshot }
 import ./outbreak { Outbreak }
 import ./words { Notation }
 
 // `rising` lists only the rising questions, by how much they've surely gained.
-pub type Order = busiest | rising
+type Order = busiest | rising
+
+// The list that's on screen. Behind the outbreaks, the questions keep their order and selection.
+type Page = questions(Order) | outbreaks(Order)
+
+fn Page.order(self) -> Order {
+  match self {
+    :questions(order) | :outbreaks(order) => order
+  }
+}
+
+table page_after_o(page: Page) -> Page {
+  :questions(order) => :outbreaks(order)
+  :outbreaks(order) => :questions(order)
+}
+
+table page_after_r(page: Page) -> Page {
+  :questions(:rising) => :questions(:busiest)
+  else                => :questions(:rising)
+}
 
 pub type App {
   pub readonly feed: Feed,
@@ -15,19 +34,17 @@ pub type App {
   pub readonly highest_count: Int = 0,
   // Why the file couldn't be read at the last try.
   pub readonly problem: Text? = none,
-  pub readonly order: Order = :busiest,
+  page: Page = :questions(:busiest),
   pub is_refusing_pin: Bool = false,
   pub selected: Size = 0,
   // The rows on show, as positions in the snapshot's chart.
   listing: List<Size> = [],
-  // The outbreak list takes the place of the rows, which keep their order and their selection.
-  pub readonly is_showing_outbreaks: Bool = false,
   pub selected_outbreak: Size = 0,
   // When the newest outbreak that has been on screen began.
   seen_to: Moment? = none,
 }
   // Each row is listed once, unless the user has asked for only the rising ones.
-  claim lists_each_once(@listing, @snapshot.chart.rows, @order)
+  claim lists_each_once(@listing, @snapshot.chart.rows, @page.order())
 
 spec fn lists_each_once(listing: [Size], rows: [Row], order: Order) -> Bool {
   (every at in listing { at < rows.size })
@@ -40,6 +57,10 @@ spec fn lists_each_once(listing: [Size], rows: [Row], order: Order) -> Bool {
 }
 
 pub fn App.new(take feed: Feed, notation: Notation = :full) -> App { App { feed, notation } }
+
+pub fn App.is_showing_rising(self) -> Bool { @page is :questions(:rising) }
+
+pub fn App.is_showing_outbreaks(self) -> Bool { @page is :outbreaks(_) }
 
 pub fn App.row_count(self) -> Size { @listing.size }
 
@@ -61,7 +82,7 @@ pub fn App.new_outbreak_count(self) -> Size {
 }
 
 pub fn App.selected_question(self) -> Text? {
-  if @is_showing_outbreaks {
+  if @is_showing_outbreaks() {
     @outbreaks().get(@selected_outbreak)?.question
   } else {
     @row(@selected)?.question
@@ -70,22 +91,19 @@ pub fn App.selected_question(self) -> Text? {
 
 pub fn App.is_pinned(self, question: Str) -> Bool { @feed.tally.board.pins.has(question) }
 
-// The selection goes with its outbreak, except on the top row, as it does in `show`.
 pub fn App.refresh(edit self, now: Moment) {
-  followed = if @selected_outbreak > 0 { copy @outbreaks().get(@selected_outbreak) } else { none }
+  was = copy @outbreaks().get(@selected_outbreak)
   @poll(now)
-  if followed is some(was) {
-    @selected_outbreak = @outbreaks()
-        .find_where(entry => entry.began == was.began and entry.question == was.question)
-      else min(@selected_outbreak, max(@outbreaks().size - 1, 0))
-  }
+  @selected_outbreak = follow(@selected_outbreak, @outbreaks(), entry => {
+    entry.began == was?.began and entry.question == was?.question
+  })
 
   @update_seen()
 }
 
 // A list that has been emptied starts afresh, since a new file's times may be earlier.
 fn App.update_seen(edit self) {
-  if @is_showing_outbreaks or @outbreaks().is_empty() {
+  if @is_showing_outbreaks() or @outbreaks().is_empty() {
     @seen_to = @outbreaks().map(entry => entry.began).max()
   }
 }
@@ -107,30 +125,31 @@ pub fn App.toggle_pin(edit self, now: Moment) {
 }
 
 pub fn App.toggle_outbreaks(edit self) {
-  @is_showing_outbreaks = not @is_showing_outbreaks
+  @page = page_after_o(@page)
   @selected_outbreak = 0
   @update_seen()
 }
 
-pub fn App.is_showing_rising(self) -> Bool { @order is :rising and not @is_showing_outbreaks }
-
-// Goes from the rising list to the whole one, and from any other to the rising list.
 pub fn App.switch_order(edit self) {
-  @order = if @is_showing_rising() { :busiest } else { :rising }
-  @is_showing_outbreaks = false
-  @listing = arrange(@snapshot.chart.rows, @order)
+  @page = page_after_r(@page)
+  @listing = arrange(@snapshot.chart.rows, @page.order())
   @selected = 0
 }
 
-// Rows change places all the time, so the selection goes with its question. On the top row it
-// stays, or it would drag the leaders off the screen of someone who's only watching.
 fn App.show(edit self, take snapshot: Snapshot) {
-  followed: Text? = if @selected > 0 { @row(@selected)?.question } else { none }
+  was: Text? = @row(@selected)?.question
   @snapshot = snapshot
   @highest_count = @snapshot.chart.rows.map(row => row.recent.high).max() else 0
-  @listing = arrange(@snapshot.chart.rows, @order)
-  @selected = @listing.find_where(at => @snapshot.chart.rows[at].question == followed)
-    else min(@selected, max(@listing.size - 1, 0))
+  @listing = arrange(@snapshot.chart.rows, @page.order())
+  @selected = follow(@selected, @listing, at => @snapshot.chart.rows[at].question == was)
+}
+
+// Where the selection goes once a list has changed. Rows change places all the time, so it follows
+// its row, if that's still there. On the top row it stays, or it would drag the leaders off the
+// screen of someone who's only watching.
+fn follow<T>(selected: Size, rows: [T], was_selected: fn(T) -> Bool) -> Size {
+  if selected == 0 { return 0 }
+  rows.find_where(was_selected) else min(selected, max(rows.size - 1, 0))
 }
 
 // Pinned questions are always listed, and come first.

@@ -25,7 +25,7 @@ pub fn show(edit app: App, now: Moment) {
   if ui.every("poll", if has_backlog { 1ms } else { poll_interval }) { app.refresh(now) }
 
   heading(app, now)
-  if app.is_showing_outbreaks {
+  if app.is_showing_outbreaks() {
     outbreak_list(edit app)
   } else if app.row_count() > 0 {
     ui.with_size((width, height) => {
@@ -77,7 +77,7 @@ fn keys(edit app: App, now: Moment) {
   if app.has_outbreak_list()
       and ui.is_pressed(
         :char('o'),
-        help: if app.is_showing_outbreaks { "back" } else { "outbreaks" },
+        help: if app.is_showing_outbreaks() { "back" } else { "outbreaks" },
       ) {
     app.toggle_outbreaks()
   }
