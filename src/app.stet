@@ -1,7 +1,10 @@
 // The state of the interface: the snapshot on show, which list is on screen, and the selection.
+// The modules that draw get all their facts from here.
+import ./board { Settings }
 import ./chart { Row }
 import ./feed { Feed, Snapshot }
 import ./outbreak { Outbreak }
+import ./summary { Range }
 import ./words { Notation }
 
 // `rising` lists only the rising questions, by how much they've surely gained.
@@ -27,7 +30,7 @@ table page_after_r(page: Page) -> Page {
 }
 
 pub type App {
-  pub readonly feed: Feed,
+  feed: Feed,
   pub readonly notation: Notation,
   pub readonly snapshot: Snapshot = Snapshot {},
   // The highest recent count that any row could have, which sets the scale of the bars.
@@ -58,6 +61,18 @@ spec fn lists_each_once(listing: [Size], rows: [Row], order: Order) -> Bool {
 
 pub fn App.new(take feed: Feed, notation: Notation = :full) -> App { App { feed, notation } }
 
+pub fn App.settings(self) -> Settings { @feed.tally.board.settings }
+
+// How much of a backlog or a recount has been read, or none if the snapshot is up to date.
+pub fn App.percent_read(self) -> Int? { @feed.percent_read() }
+
+// When the counts last started again, because the file was replaced.
+pub fn App.restarted(self) -> Moment? { @feed.restarted }
+
+pub fn App.latest_view(self) -> Moment? { @snapshot.times?.latest_view }
+
+pub fn App.history(self, question: Str) -> List<Range>? { @feed.history(question) }
+
 pub fn App.is_showing_rising(self) -> Bool { @page is :questions(:rising) }
 
 pub fn App.is_showing_outbreaks(self) -> Bool { @page is :outbreaks(_) }
@@ -72,9 +87,13 @@ pub fn App.rows(self, from: Size, to: Size) -> List<Row> {
 }
 
 // Whether the user has asked for outbreaks.
-pub fn App.has_outbreak_list(self) -> Bool { @feed.tally.board.settings.outbreak_gain is not none }
+pub fn App.has_outbreak_list(self) -> Bool { @settings().outbreak_gain is not none }
 
 pub fn App.outbreaks(self) -> [Outbreak] { @feed.tally.outbreaks.listed }
+
+pub fn App.has_left_out_outbreaks(self) -> Bool { @feed.tally.outbreaks.has_left_out }
+
+pub fn App.last_gap_check(self) -> Moment? { @feed.tally.outbreaks.last_gap_check }
 
 pub fn App.new_outbreak_count(self) -> Size {
   seen_to = @seen_to else return @outbreaks().size

@@ -61,12 +61,12 @@ fn wrap(question: Str, width: Int) -> List<Text> {
 
 fn history_and_sentences(app: App, row: Row, width: Size) {
   // The history gets up to a third of the width, in as many whole columns for each slice as fit.
-  slice_count = app.feed.tally.board.settings.slice_count()
+  slice_count = app.settings().slice_count()
   room = width / 3
   history_width = if room < slice_count { room } else { room - room % slice_count }
   ui.row(gap: 2, () => {
     ui.canvas(width: :fixed(history_width), height: :fixed(history_height), (edit frame) => {
-      if app.feed.history(row.question) is some(slices) { draw_history(edit frame, slices) }
+      if app.history(row.question) is some(slices) { draw_history(edit frame, slices) }
     })
 
     ui.column(width: :fill, () => {

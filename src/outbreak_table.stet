@@ -88,7 +88,7 @@ fn column_width(app: App, column: Column, layout: Layout) -> Size {
 }
 
 fn cell_text(app: App, entry: Outbreak, column: Column, layout: Layout) -> Text {
-  latest_view = app.snapshot.times?.latest_view
+  latest_view = app.latest_view()
   match column {
     :pin => if app.is_pinned(entry.question) { "◆" } else { "" }
     :question => printf.replace_control_chars(entry.question)

@@ -66,7 +66,7 @@ fn Screen.poll(edit self) -> tui.Frame {
 // Lets polls happen until any backlog or recount is over.
 pub fn Screen.catch_up(edit self) {
   _ = @poll()
-  while @app.feed.percent_read() is not none { _ = @poll() }
+  while @app.percent_read() is not none { _ = @poll() }
 }
 
 pub fn Screen.press(edit self, keys: Str) {

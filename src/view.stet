@@ -21,7 +21,7 @@ const warning = Style { color: :yellow }
 
 // This runs again after every key or timer, so the state only changes inside a handler.
 pub fn show(edit app: App, now: Moment) {
-  has_backlog = app.feed.percent_read() is not none and app.problem is none
+  has_backlog = app.percent_read() is not none and app.problem is none
   if ui.every("poll", if has_backlog { 1ms } else { poll_interval }) { app.refresh(now) }
 
   heading(app, now)
@@ -96,7 +96,7 @@ fn keys(edit app: App, now: Moment) {
 }
 
 fn heading(app: App, now: Moment) {
-  limit = app.feed.tally.board.settings.max_counters
+  limit = app.settings().max_counters
   ui.row(gap: 2, () => {
     ui.label("Rising Questions", style: Style { bold: true })
     ui.styled_text([status(app, now)], wraps: false, width: :fill)
@@ -115,7 +115,7 @@ fn status(app: App, now: Moment) -> Run {
     return Run { text: "○ stalled", style: Style { color: :red } }
   }
 
-  if app.feed.percent_read() is some(percent) {
+  if app.percent_read() is some(percent) {
     return Run { text: "◐ reading {percent}%", style: warning }
   }
 
@@ -130,13 +130,13 @@ fn status(app: App, now: Moment) -> Run {
 
 fn outbreak_lines(app: App) {
   (open, new) = (app.outbreaks().count(outbreak => outbreak.is_open()), app.new_outbreak_count())
-  ending = if app.feed.tally.outbreaks.has_left_out { ", some left out" } else { "" }
+  ending = if app.has_left_out_outbreaks() { ", some left out" } else { "" }
   ui.text(
     "Outbreaks: {open} open, {new} new{ending}",
     style: if open + new > 0 { Style { color: :red, bold: true } } else { dim },
   )
-  if app.feed.tally.outbreaks.last_gap_check is some(moment) {
-    ui.text(words.gap_sentence(moment, app.snapshot.times?.latest_view), style: warning)
+  if app.last_gap_check() is some(moment) {
+    ui.text(words.gap_sentence(moment, app.latest_view()), style: warning)
   }
 }
 
@@ -148,7 +148,7 @@ fn footnotes(app: App, now: Moment) {
   }
 
   if words.skipped(app.snapshot.skipped) is some(message) { ui.text(message, style: warning) }
-  if app.feed.restarted is some(moment) { ui.text(words.replaced(moment, now), style: dim) }
+  if app.restarted() is some(moment) { ui.text(words.replaced(moment, now), style: dim) }
   if app.problem is some(problem) {
     ui.text("Can't read the file, still trying: {problem}", style: Style { color: :red })
   }
