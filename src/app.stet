@@ -77,6 +77,10 @@ pub fn App.is_showing_rising(self) -> Bool { @page is :questions(:rising) }
 
 pub fn App.is_showing_outbreaks(self) -> Bool { @page is :outbreaks(_) }
 
+pub fn App.is_list_empty(self) -> Bool {
+  if @is_showing_outbreaks() { @outbreaks().is_empty() } else { @listing.is_empty() }
+}
+
 pub fn App.row_count(self) -> Size { @listing.size }
 
 pub fn App.row(self, at: Size) -> read Row? { @snapshot.chart.rows[try @listing.get(at)] }

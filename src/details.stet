@@ -17,11 +17,15 @@ const border_width = 4
 const eighths = [" ", "▁", "▂", "▃", "▄", "▅", "▆", "▇", "█"]
 
 pub fn show(app: App, width: Size) {
+  if app.is_showing_outbreaks() { show_outbreak(app, width) } else { show_question(app, width) }
+}
+
+fn show_question(app: App, width: Size) {
   row = app.row(app.selected) else return
   panel(row.question, width, () => history_and_sentences(app, row, width))
 }
 
-pub fn show_outbreak(app: App, width: Size) {
+fn show_outbreak(app: App, width: Size) {
   entry = app.outbreaks().get(app.selected_outbreak) else return
   panel(entry.question, width, () => {
     ui.text(words.began_sentence(entry))

@@ -25,39 +25,36 @@ pub fn show(edit app: App, now: Moment) {
   if ui.every("poll", if has_backlog { 1ms } else { poll_interval }) { app.refresh(now) }
 
   heading(app, now)
-  if app.is_showing_outbreaks() {
-    outbreak_list(edit app)
-  } else if app.row_count() > 0 {
-    ui.with_size((width, height) => {
-      question_table.show(edit app)
-      if height >= min_rows_for_details { details.show(app, width) }
-    })
-  } else if app.snapshot.times is not none {
-    ui.text("\n{words.none_rising(app.snapshot.chart.coverage)}", align: :center)
-    ui.spacer()
-  } else if has_backlog {
-    ui.spacer()
-  } else {
-    ui.text("\nNo views yet. Each line of the file should be like this:\n", align: :center)
-    ui.label("2027-01-05T12:00:00Z How do I undo a commit?", style: dim, align: :center)
-    ui.spacer()
-  }
-
+  if app.is_list_empty() { empty_list(app, has_backlog) } else { table_and_panel(edit app) }
   if app.has_outbreak_list() { outbreak_lines(app) }
   footnotes(app, now)
   keys(edit app, now)
 }
 
-fn outbreak_list(edit app: App) {
-  if app.outbreaks().is_empty() {
-    ui.text("\nNo outbreak recorded.", align: :center)
-    ui.spacer()
-  } else {
-    ui.with_size((width, height) => {
+fn table_and_panel(edit app: App) {
+  ui.with_size((width, height) => {
+    if app.is_showing_outbreaks() {
       outbreak_table.show(edit app)
-      if height >= min_rows_for_details { details.show_outbreak(app, width) }
-    })
+    } else {
+      question_table.show(edit app)
+    }
+
+    if height >= min_rows_for_details { details.show(app, width) }
+  })
+}
+
+// Says why the list has no rows, unless that's because the file hasn't been read yet.
+fn empty_list(app: App, has_backlog: Bool) {
+  if app.is_showing_outbreaks() {
+    ui.text("\nNo outbreak recorded.", align: :center)
+  } else if app.snapshot.times is not none {
+    ui.text("\n{words.none_rising(app.snapshot.chart.coverage)}", align: :center)
+  } else if not has_backlog {
+    ui.text("\nNo views yet. Each line of the file should be like this:\n", align: :center)
+    ui.label("2027-01-05T12:00:00Z How do I undo a commit?", style: dim, align: :center)
   }
+
+  ui.spacer()
 }
 
 fn keys(edit app: App, now: Moment) {
