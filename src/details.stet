@@ -6,6 +6,7 @@ import extra/term_ui as ui
 import extra/tui { Frame, Style }
 import ./app { App }
 import ./chart { Row }
+import ./styles { dim }
 import ./summary { Range }
 import ./words
 
@@ -88,7 +89,7 @@ fn draw_history(edit frame: Frame, slices: [Range]) {
   width = frame.columns / shown.size
   for at, count in shown {
     is_recent = shown.size - at <= slices.size / 2
-    style = if is_recent { Style { color: :cyan } } else { Style { dim: true } }
+    style = if is_recent { Style { color: :cyan } } else { dim }
     for level, block in column_of(count, max(top, 1), frame.rows) {
       frame.put(at * width, frame.rows - 1 - level, block.repeat(width), style)
     }

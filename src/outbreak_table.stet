@@ -4,7 +4,9 @@ import unicode
 import extra/term_ui as ui
 import extra/tui { Style }
 import ./app { App }
+import ./cells
 import ./outbreak { Outbreak }
+import ./styles { alert, dim, warning }
 import ./words
 
 // A column is left out of a screen that's narrower than its `min_screen_width`, so that there's
@@ -79,18 +81,13 @@ fn shows_enough(question: Str, room: Int) -> Bool {
 }
 
 fn column_width(app: App, column: Column, layout: Layout) -> Size {
-  var width = max(column.title.size, 1)
-  for entry in app.outbreaks() {
-    width = max(width, cell_text(app, entry, column, layout).char_count())
-  }
-
-  width
+  cells.fitted_width(column.title, app.outbreaks(), entry => cell_text(app, entry, column, layout))
 }
 
 fn cell_text(app: App, entry: Outbreak, column: Column, layout: Layout) -> Text {
   latest_view = app.latest_view()
   match column {
-    :pin => if app.is_pinned(entry.question) { "◆" } else { "" }
+    :pin => cells.pin_mark(app.is_pinned(entry.question))
     :question => printf.replace_control_chars(entry.question)
     :began => words.when(entry.began, latest_view)
     :before => words.range(entry.before, app.notation)
@@ -102,12 +99,12 @@ fn cell_text(app: App, entry: Outbreak, column: Column, layout: Layout) -> Text 
 
 fn cell_style(entry: Outbreak, column: Column) -> Style {
   match column {
-    :pin => Style { color: :cyan }
+    :pin => cells.pin_style
     :began | :peak => Style {}
-    :before => Style { dim: true }
+    :before => dim
     :question | :state => match entry.state {
-      :going_on => Style { color: :red, bold: true }
-      :unclear => Style { color: :yellow }
+      :going_on => alert
+      :unclear => warning
       :over(_) => Style {}
     }
   }

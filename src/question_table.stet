@@ -3,7 +3,9 @@ import printf
 import extra/term_ui as ui
 import extra/tui { Frame, Style }
 import ./app { App }
+import ./cells
 import ./chart { Row }
+import ./styles { alert, dim, warning }
 import ./summary { Range }
 import ./words { Notation }
 
@@ -48,12 +50,7 @@ pub fn show(edit app: App) {
 fn column_width(column: Column, rows: [Row], notation: Notation) -> ui.Length {
   if column is :question { return :weighted(3) }
   if column is :bar { return :weighted(1) }
-  var width = max(column.title.size, 1)
-  for row in rows {
-    width = max(width, cell_text(row, column, notation).char_count())
-  }
-
-  :fixed(width)
+  :fixed(cells.fitted_width(column.title, rows, row => cell_text(row, column, notation)))
 }
 
 fn cell(row: Row, column: Column, highest_count: Int, notation: Notation) {
@@ -79,7 +76,7 @@ fn bar(count: Range, highest_count: Int, width: Size) -> Text {
 fn cell_text(row: Row, column: Column, unless_pinned: Notation) -> Text {
   notation: Notation = if row.is_pinned { :full } else { unless_pinned }
   match column {
-    :pin => if row.is_pinned { "◆" } else { "" }
+    :pin => cells.pin_mark(row.is_pinned)
     :rank => words.rank(row.rank)
     :question => printf.replace_control_chars(row.question)
     :bar => ""
@@ -90,20 +87,15 @@ fn cell_text(row: Row, column: Column, unless_pinned: Notation) -> Text {
 }
 
 fn cell_style(row: Row, column: Column) -> Style {
-  alert = Style { color: :red, bold: true }
   match column {
-    :pin => Style { color: :cyan }
-    :rank => if row.rank.worst == row.rank.best {
-      Style { bold: true }
-    } else {
-      Style { color: :yellow }
-    }
+    :pin => cells.pin_style
+    :rank => if row.rank.worst == row.rank.best { Style { bold: true } } else { warning }
     :question => if is_surging(row) { alert } else { Style {} }
     :bar => if is_surging(row) { alert } else { Style { color: :cyan } }
     :recent => Style {}
-    :earlier => Style { dim: true }
+    :earlier => dim
     :trend if is_surging(row) => alert
-    :trend => if row.trend is :rising(_) { Style { color: :green } } else { Style { dim: true } }
+    :trend => if row.trend is :rising(_) { Style { color: :green } } else { dim }
   }
 }
 

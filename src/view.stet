@@ -5,6 +5,7 @@ import ./app { App }
 import ./details
 import ./outbreak_table
 import ./question_table
+import ./styles { alert, dim, warning }
 import ./words
 
 pub const poll_interval = 250ms
@@ -15,9 +16,6 @@ const quiet_after = 10s
 
 // With less room than this, the table gets it all.
 const min_rows_for_details = 15
-
-const dim = Style { dim: true }
-const warning = Style { color: :yellow }
 
 // This runs again after every key or timer, so the state only changes inside a handler.
 pub fn show(edit app: App, now: Moment) {
@@ -130,7 +128,7 @@ fn outbreak_lines(app: App) {
   ending = if app.has_left_out_outbreaks() { ", some left out" } else { "" }
   ui.text(
     "Outbreaks: {open} open, {new} new{ending}",
-    style: if open + new > 0 { Style { color: :red, bold: true } } else { dim },
+    style: if open + new > 0 { alert } else { dim },
   )
   if app.last_gap_check() is some(moment) {
     ui.text(words.gap_sentence(moment, app.latest_view()), style: warning)
