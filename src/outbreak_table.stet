@@ -9,23 +9,17 @@ import ./outbreak { Outbreak }
 import ./styles { alert, dim, warning }
 import ./words
 
-// A column is left out of a screen that's narrower than its `min_screen_width`, so that there's
-// still room for the question.
-table Column | title: Str | align: ui.Align | min_screen_width: Size {
-  pin        | ""         | :left           | 0
-  question   | "Question" | :left           | 0
-  began      | "Began"    | :left           | 0
-  before     | "Before"   | :right          | 60
-  peak       | "Peak"     | :right          | 0
-  state      | "State"    | :left           | 0
+table Column     | title: Str | align: ui.Align {
+  pin            | ""         | :left
+  question       | "Question" | :left
+  began          | "Began"    | :left
+  before         | "Before"   | :right
+  peak           | "Peak"     | :right
+  state          | "State"    | :left
+  state_and_time | "State"    | :left
 }
 
-// What's left out of every row, so that no question is cut to under `min_question_width`.
-table Layout    | has_over_time: Bool | has_began: Bool {
-  whole         | true                | true
-  without_time  | false               | true
-  without_began | false               | false
-}
+const min_screen_width_for_before = 60
 
 // The ellipsis doesn't count.
 const min_question_width = 20
@@ -34,12 +28,10 @@ const scroll_bar_width = 1
 
 pub fn show(edit app: App) {
   ui.with_size((width, _) => {
-    layout = Layout.all.first_where(choice => has_room_for_questions(app, choice, width))
-      else Layout.without_began
-    shown = shown_columns(layout, width)
+    shown = choose_columns(app, width)
     columns = shown.map(column => ui.TableColumn {
       title: column.title,
-      width: if column is :question { :fill } else { :fixed(column_width(app, column, layout)) },
+      width: if column is :question { :fill } else { :fixed(column_width(app, column)) },
       align: column.align,
     })
 
@@ -51,7 +43,7 @@ pub fn show(edit app: App) {
       (at, position) => {
         (entry, column) = (app.outbreaks()[at], shown[position])
         ui.label(
-          cell_text(app, entry, column, layout),
+          cell_text(app, entry, column),
           style: cell_style(entry, column),
           align: column.align,
         )
@@ -60,18 +52,36 @@ pub fn show(edit app: App) {
   })
 }
 
-fn shown_columns(layout: Layout, screen_width: Size) -> List<Column> {
-  Column.all.filter(column => {
-    screen_width >= column.min_screen_width and (layout.has_began or column is not :began)
-  })
+// The first layout that has room for every question, or else the barest.
+fn choose_columns(app: App, screen_width: Size) -> List<Column> {
+  choices = layouts(screen_width)
+  barest = choices.size - 1
+  choices[..barest].first_where(columns => has_room_for_questions(app, columns, screen_width))
+    else choices[barest]
+}
+
+// The columns that a screen may have, from the fullest choice to the barest.
+fn layouts(screen_width: Size) -> List<List<Column>> {
+  if screen_width >= min_screen_width_for_before {
+    [
+      [:pin, :question, :began, :before, :peak, :state_and_time],
+      [:pin, :question, :began, :before, :peak, :state],
+      [:pin, :question, :before, :peak, :state],
+    ]
+  } else {
+    [
+      [:pin, :question, :began, :peak, :state_and_time],
+      [:pin, :question, :began, :peak, :state],
+      [:pin, :question, :peak, :state],
+    ]
+  }
 }
 
 // The question gets the room that the others don't need, each with a space to set it apart.
-fn has_room_for_questions(app: App, layout: Layout, screen_width: Size) -> Bool {
-  others = shown_columns(layout, screen_width).filter(column => column is not :question)
-  taken = scroll_bar_width + others.sum(column => column_width(app, column, layout) + 1)
-  app.outbreaks()
-    .all(entry => shows_enough(cell_text(app, entry, :question, layout), screen_width - taken))
+fn has_room_for_questions(app: App, columns: [Column], screen_width: Size) -> Bool {
+  others = columns.filter(column => column is not :question)
+  room = screen_width - scroll_bar_width - others.sum(column => column_width(app, column) + 1)
+  app.outbreaks().all(entry => shows_enough(cell_text(app, entry, :question), room))
 }
 
 fn shows_enough(question: Str, room: Int) -> Bool {
@@ -80,19 +90,18 @@ fn shows_enough(question: Str, room: Int) -> Bool {
     or unicode.display_width(question) <= room
 }
 
-fn column_width(app: App, column: Column, layout: Layout) -> Size {
-  cells.fitted_width(column.title, app.outbreaks(), entry => cell_text(app, entry, column, layout))
+fn column_width(app: App, column: Column) -> Size {
+  cells.fitted_width(column.title, app.outbreaks(), entry => cell_text(app, entry, column))
 }
 
-fn cell_text(app: App, entry: Outbreak, column: Column, layout: Layout) -> Text {
-  latest_view = app.latest_view()
+fn cell_text(app: App, entry: Outbreak, column: Column) -> Text {
   match column {
     :pin => cells.pin_mark(app.is_pinned(entry.question))
     :question => printf.replace_control_chars(entry.question)
-    :began => words.when(entry.began, latest_view)
+    :began => words.when(entry.began, app.latest_view())
     :before => words.range(entry.before, app.notation)
     :peak => words.range(entry.peak, app.notation)
-    :state if layout.has_over_time => words.state_and_time(entry.state, latest_view)
+    :state_and_time => words.state_and_time(entry.state, app.latest_view())
     :state => words.state(entry.state)
   }
 }
@@ -102,7 +111,7 @@ fn cell_style(entry: Outbreak, column: Column) -> Style {
     :pin => cells.pin_style
     :began | :peak => Style {}
     :before => dim
-    :question | :state => match entry.state {
+    :question | :state | :state_and_time => match entry.state {
       :going_on => alert
       :unclear => warning
       :over(_) => Style {}
