@@ -268,22 +268,22 @@ pub fn Board.coverage(self) -> Coverage {
 
   start = @start else return :too_early
   if start.micros().ceil_div(@settings.slice_length.micros()) > @first_slice { return :too_early }
-  for at in 0..@settings.slices_per_window {
-    if @slices[at].is_empty { return :gap }
-  }
-
-  :whole
+  if @has_empty_slice(:earlier) { :gap } else { :whole }
 }
 
-// Whether each slice of the recent window has a view.
-pub fn Board.covers_recent_window(self) -> Bool {
-  claim result == not @has_recent_gap()
-
-  for at in @settings.slices_per_window..@slices.size {
-    if @slices[at].is_empty { return false }
+// Whether a slice of the window has no view of any question.
+pub fn Board.has_empty_slice(self, window: Window) -> Bool {
+  claim result == match window {
+    :earlier => @has_gap()
+    :recent => @has_recent_gap()
   }
 
-  true
+  (start, end) = @positions(window)
+  for at in start..end {
+    if @slices[at].is_empty { return true }
+  }
+
+  false
 }
 
 pub fn Board.counters_in_use(self) -> Int {

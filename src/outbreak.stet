@@ -24,7 +24,7 @@ pub fn Check.of(board: Board) -> Check {
   Check {
     time: board.end(),
     recent: board.merge(:recent),
-    has_empty_slice: not board.covers_recent_window(),
+    has_empty_slice: board.has_empty_slice(:recent),
     board: proof_only(board),
   }
 }
