@@ -1,5 +1,5 @@
 // One outbreak of a question, from the check at which it begins to the one at which it's over.
-import ./board { Board, MinGain }
+import ./board { Board, MinGain, Settings }
 import ./merged { Merged }
 import ./summary { Range }
 
@@ -10,6 +10,7 @@ pub type Check {
   pub readonly time: Moment,
   pub readonly recent: Merged,
   has_empty_slice: Bool,
+  settings: Settings,
   // It exists only in proofs, where it defines the true counts.
   pub readonly board: ProofOnly<Board>,
 }
@@ -17,6 +18,7 @@ pub type Check {
     @recent.brackets(question, @board.true_count(question, :recent))
   }
   claim @has_empty_slice == @board.has_recent_gap() and @time == @board.end()
+  claim @settings == @board.settings and @recent.ceiling <= @board.most_doubt(:recent)
 
 pub fn Check.of(board: Board) -> Check {
   claim identical(result.board, board) and result.recent.ceiling <= board.most_doubt(:recent)
@@ -25,6 +27,7 @@ pub fn Check.of(board: Board) -> Check {
     time: board.end(),
     recent: board.merge(:recent),
     has_empty_slice: board.has_empty_slice(:recent),
+    settings: board.settings,
     board: proof_only(board),
   }
 }
@@ -115,11 +118,11 @@ pub fn Outbreak.begin(
 
 pub fn Outbreak.is_open(self) -> Bool { @state is not :over(_) }
 
-pub fn Outbreak.is_over_or_old(self, board: Board) -> Bool {
-  claim result == not @is_young(board)
+pub fn Outbreak.is_over_or_old(self, check: Check) -> Bool {
+  claim result == not @is_young(check.board)
 
-  slices_since = (board.end() - @began) / board.settings.slice_length
-  not @is_open() or slices_since >= board.settings.slice_count()
+  slices_since = (check.time - @began) / check.settings.slice_length
+  not @is_open() or slices_since >= check.settings.slice_count()
 }
 
 // Settles the state at a later check, unless it's over.

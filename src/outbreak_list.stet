@@ -1,5 +1,6 @@
 // The outbreaks that are remembered, and which of them get room.
 import ./board { Board, MinGain }
+import ./merged { Merged }
 import ./outbreak { Check, Outbreak }
 
 const max_outbreaks = 100
@@ -72,10 +73,14 @@ pub fn OutbreakList.check(edit self, board: Board, min_gain: MinGain) {
 
   // These are found first, since a young outbreak that ends now still holds its question back.
   check = Check.of(board)
-  begun: List<Outbreak> = if can_begin { @begun_at(check, board, min_gain) } else { [] }
+  begun: List<Outbreak> = if can_begin {
+    @begun_at(check, board.merge(:earlier), min_gain)
+  } else {
+    []
+  }
 
   @settle(check)
-  @admit(begun, board)
+  @admit(begun, check)
 }
 
 fn OutbreakList.settle(edit self, check: Check) {
@@ -92,14 +97,14 @@ fn OutbreakList.settle(edit self, check: Check) {
   @sort()
 }
 
-fn OutbreakList.admit(edit self, begun: [Outbreak], board: Board) {
-  proved require every new in begun { new.is_young(board) }
-  claim @has_admitted(old self, begun, board)
+fn OutbreakList.admit(edit self, begun: [Outbreak], check: Check) {
+  proved require every new in begun { new.is_young(check.board) }
+  claim @has_admitted(old self, begun, check.board)
 
   for at, new in begun {
-    invariant @has_admitted(old self, begun[..at], board)
+    invariant @has_admitted(old self, begun[..at], check.board)
 
-    if not @add(new, board) { break }
+    if not @add(new, check) { break }
   }
 
   @sort()
@@ -124,10 +129,15 @@ spec fn is_among(entry: Outbreak, entries: [Outbreak]) -> Bool {
   any other in entries { identical(other, entry) }
 }
 
-// The biggest gain comes first, with ties by question.
-fn OutbreakList.begun_at(self, check: Check, board: Board, min_gain: MinGain) -> List<Outbreak> {
-  proved require identical(check.board, board) and check.recent.ceiling <= board.most_doubt(:recent)
+// The outbreaks that begin at a check. The biggest gain comes first, with ties by question.
+fn OutbreakList.begun_at(self, check: Check, earlier: Merged, min_gain: MinGain) -> List<Outbreak> {
+  spec board = check.board
   proved require board.can_judge_trends() and board.settings.outbreak_gain == min_gain
+  proved require earlier.ceiling <= board.most_doubt(:earlier)
+  proved require every question: Text {
+    earlier.brackets(question, board.true_count(question, :earlier))
+  }
+
   claim every new in result { new.begins_at(board) }
   claim every question: Text {
     if stands_out(question, board, min_gain) {
@@ -136,7 +146,6 @@ fn OutbreakList.begun_at(self, check: Check, board: Board, min_gain: MinGain) ->
     }
   }
 
-  earlier = board.merge(:earlier)
   questions = check.recent.questions()
   var begun = List<Outbreak>()
   for at, question in questions {
@@ -148,7 +157,7 @@ fn OutbreakList.begun_at(self, check: Check, board: Board, min_gain: MinGain) ->
     }
 
     new = Outbreak.begin(question, check, earlier, min_gain) else continue
-    if not @holds_back(question, board) { begun.push(new) }
+    if not @holds_back(question, check) { begun.push(new) }
   }
 
   prove every question: Text {
@@ -159,18 +168,18 @@ fn OutbreakList.begun_at(self, check: Check, board: Board, min_gain: MinGain) ->
   begun
 }
 
-fn OutbreakList.holds_back(self, question: Str, board: Board) -> Bool {
-  @listed.any(entry => entry.question == question and not entry.is_over_or_old(board))
+fn OutbreakList.holds_back(self, question: Str, check: Check) -> Bool {
+  @listed.any(entry => entry.question == question and not entry.is_over_or_old(check))
 }
 
 // Returns false if there's no room. It goes in front, so that those that may go stay in order.
-fn OutbreakList.add(edit self, take new: Outbreak, board: Board) -> Bool {
-  claim @has_admitted(old self, [new], board)
-  claim if result { is_among(new, @listed) } else { @has_no_room(board) }
+fn OutbreakList.add(edit self, take new: Outbreak, check: Check) -> Bool {
+  claim @has_admitted(old self, [new], check.board)
+  claim if result { is_among(new, @listed) } else { @has_no_room(check.board) }
 
   if @listed.size == max_outbreaks {
     @has_left_out = true
-    at = @first_to_go(board) else return false
+    at = @first_to_go(check) else return false
     _ = @listed.remove(at)
   }
 
@@ -179,13 +188,13 @@ fn OutbreakList.add(edit self, take new: Outbreak, board: Board) -> Bool {
 }
 
 // Of those that are over or old, the one that began first. On a tie, it's the one listed last.
-fn OutbreakList.first_to_go(self, board: Board) -> Size? {
-  claim (result is none) == every entry in @listed { entry.is_young(board) }
-  claim if result is some(at) { at < @listed.size and not @listed[at].is_young(board) }
+fn OutbreakList.first_to_go(self, check: Check) -> Size? {
+  claim (result is none) == every entry in @listed { entry.is_young(check.board) }
+  claim if result is some(at) { at < @listed.size and not @listed[at].is_young(check.board) }
 
   var first: Size? = none
   for at, entry in @listed {
-    if not entry.is_over_or_old(board) { continue }
+    if not entry.is_over_or_old(check) { continue }
     if not (first is some(other) and @listed[other].began < entry.began) { first = at }
   }
 
