@@ -172,7 +172,8 @@ fn OutbreakList.holds_back(self, question: Str, check: Check) -> Bool {
   @listed.any(entry => entry.question == question and not entry.is_over_or_old(check))
 }
 
-// Returns false if there's no room. It goes in front, so that those that may go stay in order.
+// Returns false if there's no room. A new outbreak is too young to be pushed out, so its place in
+// the list doesn't matter until `admit` sorts it.
 fn OutbreakList.add(edit self, take new: Outbreak, check: Check) -> Bool {
   claim @has_admitted(old self, [new], check.board)
   claim if result { is_among(new, @listed) } else { @has_no_room(check.board) }
@@ -183,7 +184,7 @@ fn OutbreakList.add(edit self, take new: Outbreak, check: Check) -> Bool {
     _ = @listed.remove(at)
   }
 
-  @listed.insert(0, new)
+  @listed.push(new)
   true
 }
 
@@ -192,13 +193,9 @@ fn OutbreakList.first_to_go(self, check: Check) -> Size? {
   claim (result is none) == every entry in @listed { entry.is_young(check.board) }
   claim if result is some(at) { at < @listed.size and not @listed[at].is_young(check.board) }
 
-  var first: Size? = none
-  for at, entry in @listed {
-    if not entry.is_over_or_old(check) { continue }
-    if not (first is some(other) and @listed[other].began < entry.began) { first = at }
-  }
-
-  first
+  positions = List<Size>.filled_by(@listed.size, at => at)
+  may_go = positions.filter(at => @listed[at].is_over_or_old(check))
+  may_go.min_by(at => (@listed[at].began, -at))
 }
 
 fn OutbreakList.sort(edit self) {
