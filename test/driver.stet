@@ -5,26 +5,31 @@ import extra/tui
 
 pub type Driver { child: exec.Child, screen: tui.Pane }
 
-pub data Sizes { counters: Int, slice: Duration, window: Int, outbreak: Int? = none }
-
-// The program follows views.log, with its default settings unless it's given `sizes`, or else
-// `is_rotated` or `is_short`.
-pub fn Driver.start(
-  rows: Size = 40,
-  sizes: Sizes? = none,
+// The program's options. One that isn't set is left off its command line.
+pub data Options {
+  counters: Int? = none,
+  slice: Duration? = none,
+  window: Int? = none,
+  outbreak: Int? = none,
   is_rotated: Bool = false,
   is_short: Bool = false,
-) -> Driver {
-  program = Env.get("PROGRAM") else panic("PROGRAM isn't set")
-  command: Command = match sizes {
-    some(Sizes { counters, slice, window, outbreak: some(gain) }) => "{program} views.log --counters {counters} --slice {exec.any_argument("{slice}")} --window {window} --outbreak {gain}"
-    some(Sizes { counters, slice, window, .. }) => "{program} views.log --counters {counters} --slice {exec.any_argument("{slice}")} --window {window}"
-    none if is_rotated => "{program} views.log --rotated"
-    none if is_short => "{program} views.log --short"
-    none => "{program} views.log"
-  }
+}
 
-  options = exec.Start {
+fn Options.command(self) -> Command {
+  program = Env.get("PROGRAM") else panic("PROGRAM isn't set")
+  var words: List<Text> = ["{program}", "views.log"]
+  if @counters is some(counters) { words += ["--counters", "{counters}"] }
+  if @slice is some(slice) { words += ["--slice", "{slice}"] }
+  if @window is some(window) { words += ["--window", "{window}"] }
+  if @outbreak is some(gain) { words += ["--outbreak", "{gain}"] }
+  if @is_rotated { words.push("--rotated") }
+  if @is_short { words.push("--short") }
+  exec.any_command(words)
+}
+
+// The program follows views.log.
+pub fn Driver.start(options: Options = Options {}, rows: Size = 40) -> Driver {
+  start = exec.Start {
     input: :terminal,
     output: :terminal,
     rows,
@@ -32,7 +37,7 @@ pub fn Driver.start(
     input_permit: exec.any_input(),
   }
 
-  :started(child) = exec.start(command, options) else panic("it didn't start")
+  :started(child) = exec.start(options.command(), start) else panic("it didn't start")
   Driver { child, screen: tui.Pane.new(100, rows, 0) }
 }
 

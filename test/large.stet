@@ -1,7 +1,7 @@
 // Runs the built program on two million views, and checks its screen against exact counts.
 import io
 import random
-import ./driver { Driver }
+import ./driver { Driver, Options }
 
 const seconds = 1000
 const views_per_second = 2000
@@ -138,7 +138,7 @@ fn is_brief(cell: Str, full: Str) -> Bool {
 
 // With --short, the rows are the same, and all that they say is still true.
 fn check_short_list(counts: Counts, full_rows: [Text]) {
-  var board = Driver.start(rows: 120, is_short: true)
+  var board = Driver.start(Options { is_short: true }, rows: 120)
   rows = read_list(edit board, board.wait_for("10,000 of 10,000 counters"))
   board.quit()
   if rows.size != full_rows.size { panic("it has {rows.size} rows with --short") }

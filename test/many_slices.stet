@@ -1,7 +1,7 @@
 // The built program takes time for each view and each counter, but not for each of those in each
 // slice.
 import io
-import ./driver { Driver, Sizes }
+import ./driver { Driver, Options }
 
 const seconds = 200_000
 const counters = 400_000
@@ -17,10 +17,10 @@ fn write_views(questions: Int) {
 }
 
 // Reads the backlog, counts it again for a pin, and then follows the file.
-fn check_speed(questions: Int, sizes: Sizes) {
+fn check_speed(questions: Int, options: Options) {
   write_views(questions)
   start = Clock.monotonic()
-  var board = Driver.start(sizes: sizes)
+  var board = Driver.start(options)
   _ = board.wait_for("Trend")
   board.press("p")
   _ = board.wait_for("◆")
@@ -29,7 +29,7 @@ fn check_speed(questions: Int, sizes: Sizes) {
   board.quit()
   taken = Clock.monotonic() - start
   if taken > time_allowed {
-    panic("it took {taken} for {questions} questions, with {sizes}")
+    panic("it took {taken} for {questions} questions, with {options}")
   }
 }
 
@@ -37,7 +37,7 @@ fn main() {
   for window in [1, 5000, 50_000] {
     // The windows move on every second, or else they just cover the file.
     for slice in [1s, 1s * (seconds / (2 * window))] {
-      for questions in [3, counters] { check_speed(questions, Sizes { counters, slice, window }) }
+      for questions in [3, counters] { check_speed(questions, Options { counters, slice, window }) }
     }
   }
 }

@@ -2,7 +2,7 @@
 // backlog.
 import io
 import random
-import ./driver { Driver, Sizes }
+import ./driver { Driver, Options }
 
 // A key takes well under a second. If it had to wait for the checks of one chunk of the file, it
 // would take a minute.
@@ -25,8 +25,7 @@ fn check_memory_of_an_error() {
   }
 
   io.save("views.log", log, durable: false)
-  var board =
-    Driver.start(sizes: Sizes { counters: 10_000, slice: 30s, window: 10, outbreak: 1000 })
+  var board = Driver.start(Options { counters: 10_000, slice: 30s, window: 10, outbreak: 1000 })
   if not board.wait_for("Trend").contains("Outbreaks: 1 open, 1 new") {
     panic("it missed the error")
   }
@@ -56,8 +55,7 @@ fn check_keys_in_a_backlog() {
   }
 
   io.save("views.log", log, durable: false)
-  var board =
-    Driver.start(sizes: Sizes { counters: 400_000, slice: 1s, window: 100_000, outbreak: 3 })
+  var board = Driver.start(Options { counters: 400_000, slice: 1s, window: 100_000, outbreak: 3 })
   _ = board.wait_for("Outbreaks: 1 open, 1 new")
 
   start = Clock.monotonic()

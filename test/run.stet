@@ -1,7 +1,7 @@
 // The built program follows a real file as it grows and is rotated.
 import exec
 import io
-import ./driver { Driver }
+import ./driver { Driver, Options }
 
 fn check_restart() {
   io.save("views.log", "100 Why is it null?\n")
@@ -20,7 +20,7 @@ fn check_restart() {
 // Each new file takes the name by deleting the one before.
 fn check_carrying_on() {
   io.save("views.log", "100 segfault\n")
-  var board = Driver.start(is_rotated: true)
+  var board = Driver.start(Options { is_rotated: true })
   _ = board.wait_for("segfault")
   for file in 1..=5 {
     io.save("views.log", "{100 + file} segfault\n{100 + file} file{file}\n")
@@ -37,6 +37,28 @@ fn check_carrying_on() {
   board.quit()
 }
 
+// Each option shows on the screen, so none can have been left off the command line.
+fn check_options_together() {
+  io.save("views.log", "1000 a\n1010 a\n1020 a\n1030 a\n" + "1031 b\n".repeat(12_000))
+  var board = Driver.start(Options {
+    counters: 400,
+    slice: 10s,
+    window: 2,
+    outbreak: 1000,
+    is_rotated: true,
+    is_short: true,
+  })
+
+  _ = board.wait_for("▲ +12k")
+  io.save("views.log", "1040 a\n")
+  screen = board.wait_for("Outbreaks: 1 open, 1 new")
+  if not screen.contains("of 400 counters") or screen.contains("replaced") {
+    panic("an option had no effect: {screen}")
+  }
+
+  board.quit()
+}
+
 fn check_help() {
   program = Env.get("PROGRAM") else panic("PROGRAM isn't set")
   if not exec.output("{program} --help").contains("--short") { panic("--help leaves out --short") }
@@ -46,4 +68,5 @@ fn main() {
   check_help()
   check_restart()
   check_carrying_on()
+  check_options_together()
 }
