@@ -44,24 +44,32 @@ pub fn shorten_range(cell: Str) -> Text {
   if short.char_count() < cell.char_count() { short } else { cell }
 }
 
-// In both tables, the counts are the third and the fourth cells after any pin.
-fn shorten_row(row: Str) -> Text {
+const count_titles: List<Str> = ["Recent", "Earlier", "Before", "Peak"]
+
+// A row's last column is its trend or its state, which begins with one of these words.
+const last_column_starts: List<Str> = ["▲", "not", "unclear", "too", "gap", "going", "over"]
+
+// The counts come just before the last column, and the header says how many there are. They're
+// found from the right, since Began can be one word or two, or be left out.
+fn shorten_row(row: Str, header: Str) -> Text {
   var cells = row.words().map(cell => "{cell}")
-  first = if cells[0] == "◆" { 3 } else { 2 }
-  for at in [first, first + 1] { cells[at] = shorten_range(cells[at]) }
-  if cells[first + 2] == "▲" { cells[first + 3] = "+" + highest_up_to(cells[first + 3]) }
+  last = cells.find_last_where(cell => last_column_starts.has(cell)) else panic("{row} isn't a row")
+  counts = header.words().filter(title => count_titles.has(title)).size
+  for at in last - counts..last { cells[at] = shorten_range(cells[at]) }
+  if cells[last] == "▲" { cells[last + 1] = "+" + highest_up_to(cells[last + 1]) }
   cells.join(" ")
 }
 
-// What a screen has to say with `--short`, given what it says without.
+// What a screen has to say with `--short`, given what it says without. The room that's saved
+// mustn't change which columns there are, or where a question is cut.
 pub fn shorten(lines: [Text]) -> List<Text> {
   footnote = "A question with no counter had at most "
   var header: Text = "", short = List<Text>()
   for line in lines {
     if line.is_empty() { header = "" }
-    if header.starts_with("Question")
-        or (header.starts_with("Rank") and not line.starts_with("◆")) {
-      short.push(shorten_row(line))
+    keeps_full_numbers = header.ends_with("Trend") and line.starts_with("◆")
+    if not header.is_empty() and not keeps_full_numbers {
+      short.push(shorten_row(line, header))
     } else if line.strip_prefix(footnote) is some(rest) {
       digits = rest.cut(' ').0
       short.push(footnote + lowest_from(digits) + rest[digits.size..])
@@ -69,7 +77,7 @@ pub fn shorten(lines: [Text]) -> List<Text> {
       short.push(line)
     }
 
-    if line.starts_with("Rank Question") or line.starts_with("Question Began") { header = line }
+    if line.starts_with("Rank Question") or line.ends_with("Peak State") { header = line }
   }
 
   short

@@ -115,6 +115,25 @@ test "--short still shortens an outbreak's narrow ranges" {
   expect screen.lines()[3] == "{npm_error} 00:17:20 22k–23k 191k–192k over 00:17:40"
 }
 
+test "--short changes only the outbreak list's counts, whether Began is dated or left out" {
+  (width, header) = each(
+    (100, "Question Began Before Peak State"),
+    (48, "Question Began Peak State"),
+    (30, "Question Peak State"),
+  )
+  contents = burst(1000, "b", 2000) + steady_views + burst(1031, "b", 25_000) + "90000 a\n"
+  setup = Setup { outbreak: 1000, size: (width, 24) }
+  var full = Screen.new(contents, setup)
+  var short = Screen.before_reading(Setup { ..setup, notation: :short })
+  short.catch_up()
+  full.press("o")
+  short.press("o")
+
+  lines = short.lines()
+  expect lines.has(header) and lines.any(line => line.ends_with(" 25k going on"))
+  expect lines == plain_short.shorten(full.lines())
+}
+
 type TwinStep = view(Question, BigBurst) | next_slice | press(Key) | press_o
 
 // Two screens that follow the same file and get the same keys.
