@@ -193,9 +193,14 @@ fn OutbreakList.first_to_go(self, check: Check) -> Size? {
   claim (result is none) == every entry in @listed { entry.is_young(check.board) }
   claim if result is some(at) { at < @listed.size and not @listed[at].is_young(check.board) }
 
-  positions = List<Size>.filled_by(@listed.size, at => at)
-  may_go = positions.filter(at => @listed[at].is_over_or_old(check))
-  may_go.min_by(at => (@listed[at].began, -at))
+  var first = try @listed.find_where(entry => entry.is_over_or_old(check))
+  for at in first + 1..@listed.size {
+    // This one is listed later, so it wins a tie.
+    goes_sooner = @listed[at].began <= @listed[first].began
+    if goes_sooner and @listed[at].is_over_or_old(check) { first = at }
+  }
+
+  first
 }
 
 fn OutbreakList.sort(edit self) {
