@@ -63,7 +63,8 @@ These are the ones that neither SPEC.md nor README.md gives.
   except on the top row. The outbreak list opens at its top row, and `o` goes back to the list and
   the question that I left.
 - A question is the panel's title if it fits there. Otherwise it's wrapped inside, at any letter. One
-  that's too long for four lines keeps two from its start and two from its end, in both panels.
+  that's too long for four lines keeps two from its start and two from its end, with a "…" between,
+  in both panels.
 - While a backlog is read, or the views are counted again for a pin, the last chart stays on show.
   Outbreaks are shown as they're recorded, so in a backlog they're ahead of the chart, and their
   states are those of the last check so far.
@@ -71,18 +72,24 @@ These are the ones that neither SPEC.md nor README.md gives.
 ### Outbreaks
 - A question can't break out at the check that calls its last outbreak over, unless that one is old
   by then. One that found no room can at any later check.
-- The newest outbreak is the one that began last, whenever it ended.
-- A check settles the states before it makes room, so on a tie, one that it has just called over is
-  pushed out before an open one.
+- A question's further outbreak is new, and has its own row, Before, bar and Peak. The old one carries
+  on by its own bar, and each counts as open until it's over.
+- The newest outbreak is the one that began last, whenever it ended. Outbreaks use no counters.
+- Of those that are over or old, the one that began first is pushed out, or on a tie the one listed
+  last. A check settles the states before it makes room, so on a tie, one that it has just called over
+  goes before an open one.
 - Nothing is new while the outbreak list is on screen, and nor is an outbreak that was pushed out
   unseen.
-- The line about a gap stays even if a late view fills the gap, since no check is made again. When
-  the counts start again, "some left out" goes with it.
-- The 20 columns that a cut question keeps in the outbreak list don't include its "…". A question
-  that fits whole needs no more, and one that's scrolled out of sight counts too. The room that
-  `--short` saves can bring back State's time or the Began column.
+- "Some left out" and the line about a gap stay until the counts start again. That line stays even if
+  a late view fills the gap, since no check is made again.
+- Where a question would be cut to under 20 columns, State leaves out its time, in every row. If that
+  isn't enough, the Began column goes too, and the panel still gives both. The 20 don't include the
+  "…". A question that fits whole needs no more, and one that's scrolled out of sight counts too.
 
 ### Short counts
+- `--short` applies to Recent, Earlier, Trend, Before, Peak and the line about a question with no
+  counter, and nowhere else. The question and its bar get the room that's saved, which can also bring
+  back State's time or the Began column.
 - A range's low end and a gain are rounded down, and a range's high end and the most for a question
   with no counter up, each to the nearest count that can be written. The unit and the decimal come
   after that, so 9,950 goes up to `10k`, and 999,001 to `1M`. There's no unit above `B`.

@@ -1,5 +1,5 @@
 // A model of the board for tests, which keeps every view, and says what the screen has to show.
-// It's written from SPEC.md and NOTES.md, and uses nothing of the program's.
+// It's written from SPEC.md, README.md and NOTES.md, and uses nothing of the program's.
 import time
 import ./screen_text { Ends, ShownRow }
 
