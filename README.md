@@ -181,16 +181,16 @@ the file and drawing the screen are only tested, and no proof rules out a panic 
   no more recent views than the chart says that it could have.
 - A question is called rising only if its lowest recent count beats its highest earlier one, and it
   has then gained at least the stated amount. One that's called "not rising" hasn't gained.
-- Trends are `too early` and `gap` exactly when the table above says, so nothing rises across a gap.
+- Trends are `too early` and `gap` exactly when the table above says, and nothing is rising then.
 - Every pinned question has a row, and its counts are exact.
 - The list has each row once. After `r`, it has just the rising and the pinned ones.
 - The counters, pins included, never exceed the limit. The totals that the chart adds up from them
   take memory too, and aren't part of that limit.
 
-**The chart is no vaguer than it has to be.** A window's *doubt* is its views divided by the counters
+**There's a limit to how vague it gets.** A window's *doubt* is its views divided by the counters
 that one slice has left after the pins. By default, that's one view in 500.
-- No range is wider than its window's doubt, and no question without a row is said to have more views
-  than the recent one's.
+- No range is wider than its window's doubt. The most that's stated for a question with no row is
+  within the recent window's doubt.
 - A trend is `unclear` only if its ranges overlap. Unless it's too early or there's a gap, a question
   that gains more than both doubts together is always called rising.
 - A rank is as narrow as the ranges allow. It's certain if the count is more than twice the doubt away
@@ -205,18 +205,18 @@ so it leaves out views that arrive later.
 - A question that would break out even with both doubts against it gets an outbreak, unless it has an
   open one that isn't old, or the list has no room.
 - The list never has more than 100, and refuses an outbreak only when it has 100 and none is over or
-  old. It drops one only if that's old or has fallen below its bar. Either way, it's marked "some left
-  out".
+  old. A check drops one only if that's old or has fallen below its bar. Either way, the list is
+  marked "some left out".
 - Each view that moves the windows on makes one check, which every open outbreak gets. No other line
   changes an outbreak. Just the checks that are made in a gap set the time in the line about a gap.
 
-**A pin changes nothing else.** A pin or an unpin reads the windows' lines again, which is a
-*recount*. These hold however the clock moves, and even if pins change during a recount.
+**Pinning loses no view, and counts none twice.** A pin or an unpin reads the windows' lines again,
+which is a *recount*. These hold however the clock moves, and even if pins change during one.
 - Afterward, the board has the windows, true counts, gaps and "too early" that it would have had
   anyway. No chart is made in the middle of a recount.
 - A view is skipped as in the future exactly when it's over a minute ahead of the clock as it's first
   read, so a pin neither brings one back nor drops one.
-- A pin changes no outbreak and no other pin, and its recount repeats no check and skips none.
+- A pin changes no recorded outbreak and no other pin, and its recount repeats no check and skips none.
 - A pin is refused only if it would leave a slice no counter for the other questions.
 
 The proofs about recounts, the clock and when checks are made assume that lines are read in order, and
